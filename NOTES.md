@@ -1,0 +1,22 @@
+# Notes
+
+## Open questions
+- **What does a placeholder look like?** SPEC.md doesn't say. It's `[@VERSION@]`, `[@DATE@]` or
+  `[@COMMIT@]`, with any number of underscores after the name to make room.
+- **Should a stamped file be stampable again?** A value replaces its whole placeholder, so it isn't.
+  A second run finds no placeholders, and the first run's values stay.
+- **Is a file with no placeholders an error?** It isn't, since most generated files have none. The
+  report says so, and the exit code is 0.
+- **Does "in place" mean the same inode?** It's taken to mean the same name. The file is replaced in
+  one step, so that a crash can't leave it half stamped. Another hard link keeps the old bytes.
+
+## Rules that must always hold
+1. A stamped file has the same size as before, and every byte outside the reported ranges is
+   unchanged.
+2. A file with a range that overlaps another, or isn't wholly inside the file, is refused and left
+   untouched.
+3. A value is never truncated. Each range gets its whole value, padded to the range's length, or
+   else the file is refused and left untouched.
+4. A dry run writes nothing, and shows the same report as a real run.
+5. A file is never left half stamped, whatever fails.
+6. The scanner can't change any file.
