@@ -1,0 +1,1 @@
+# files: python/stamp_offsets.py

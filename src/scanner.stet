@@ -1,0 +1,64 @@
+// Asks the Python module where a file's stamps are. scanner.py answers the port.
+//
+// Nothing can be proved about Python, so each answer is checked as it arrives.
+import glue
+import grants
+import runtime
+import system
+import tasks
+
+pub type Kind = version | date | commit
+
+// Where the scanner says that a placeholder is, in bytes.
+pub data Range { start: Int, length: Int, kind: Kind }
+
+pub port Scanner {
+  // Reports the placeholders in the file `name` of `folder`, in order. The scanner reads the file
+  // itself, and fails unless it has `size` bytes, as it had when the caller read it.
+  scan(folder: grants.Readable, name: [u8], size: Size) readonly -> List<Range>
+    fails glue.LibraryError
+    guarded claim if succeeds { result.all(range => is_inside(range, size)) }
+    guarded claim if succeeds {
+      every i in 1..result.size {
+        result[i - 1].start + result[i - 1].length <= result[i].start
+      }
+    }
+}
+
+// This subtracts, since a wild start and length could overflow if they were added.
+fn is_inside(range: Range, size: Size) -> Bool {
+  0 <= range.start <= size and 0 < range.length <= size - range.start
+}
+
+// The ranges of a file of `size` bytes. Only `find_stamps` makes one.
+pub type Layout { pub readonly size: Size, pub readonly ranges: List<Range> }
+  // Every range lies wholly inside the file.
+  claim every range in @ranges {
+    0 <= range.start and 0 < range.length and range.start + range.length <= @size
+  }
+  // No two ranges overlap, and they're in order.
+  claim every later in 0..@ranges.size {
+    every earlier in 0..later {
+      @ranges[earlier].start + @ranges[earlier].length <= @ranges[later].start
+    }
+  }
+
+pub type ScanError = bad_range | failed(Text)
+
+pub fn find_stamps(folder: grants.Readable, name: Str, size: Size) -> Layout fails ScanError {
+  claim if succeeds { result.size == size }
+
+  // An answer that breaks a guarded claim is a panic. Isolating the call makes it a refusal.
+  tasks.isolated(() => {
+    Layout { size, ranges: Scanner.scan(folder, system.raw_name_bytes(name), size) }
+  }) catch e {
+    fail match e {
+      glue.LibraryError(error) => ScanError.failed(error.message)
+      tasks.StopReport(_) if broke_guarded_claim() => ScanError.bad_range
+      tasks.StopReport(stop) => ScanError.failed("{stop}")
+    }
+  }
+}
+
+// Tells a bad answer from the other reasons for a stop, such as a crash of Python.
+fn broke_guarded_claim() -> Bool { runtime.last_stop()?.kind == "Ensures" }

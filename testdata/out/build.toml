@@ -1,0 +1,3 @@
+version = "[@VERSION_@]"
+date = "[@DATE__@]"
+commit = "[@COMMIT__@]"
