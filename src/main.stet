@@ -1,4 +1,4 @@
-// stamp --version VERSION --date DATE --commit COMMIT FOLDER FILE
+// stamp [--dry-run] --version VERSION --date DATE --commit COMMIT FOLDER FILE
 //
 // Fills in the placeholders of one generated file, and prints what it changed.
 import cli
@@ -25,6 +25,7 @@ data Options {
   version: Value,    // the release's version
   date: time.Date,   // the build date, as in 2027-01-07
   commit: Value,     // the commit that was built
+  dry_run: Bool,     // print the report, but don't write the file
 }
 
 Options is cli.Cli {
@@ -39,7 +40,7 @@ Options is cli.Cli {
 data Unreachable {}
 
 // Returns the report.
-fn stamp_file(folder: Path, name: Str, values: Values) -> Text {
+fn stamp_file(folder: Path, name: Str, values: Values, is_dry_run: Bool) -> Text {
   path = file_details.resolve_inside(folder, name, :follow) catch io.Error { reason: :denied, .. } {
     fail Unreachable {}
   }
@@ -48,7 +49,7 @@ fn stamp_file(folder: Path, name: Str, values: Values) -> Text {
   contents = seen.bytes else fail io.error(path, :missing)
   layout = scanner.find_stamps(grants.readable(folder), name, contents.size)
   stamped = stamping.stamp(contents, layout, values)
-  if not layout.ranges.is_empty() { seen.replace_if_unchanged(path, stamped) }
+  if not is_dry_run and not layout.ranges.is_empty() { seen.replace_if_unchanged(path, stamped) }
   report.of_stamps(name, layout.ranges, values)
 }
 
@@ -60,7 +61,7 @@ fn main() -> u8 {
   options = cli.read<Options>("stamp") catch e { return cli.report(e) }
   name = options.file
   values = Values { version: options.version, date: "{options.date}", commit: options.commit }
-  changes = stamp_file(options.folder.path(), name, values) catch failure {
+  changes = stamp_file(options.folder.path(), name, values, options.dry_run) catch failure {
     return match failure {
       stamping.TooLong(e) => report_error(1, name, "refused: {report.too_long(e.range, values)}")
       scanner.ScanError(:bad_range) => report_error(
@@ -76,8 +77,10 @@ fn main() -> u8 {
   }
 
   io.write_stdout(changes) catch e {
-    return report_error(3, name, "the work is done, but its report was lost: {e}")
+    return report_error(3, name, "the run succeeded, but its report was lost: {e}")
   }
 
+  // This goes to standard error, so that the report itself is the same as a real run's.
+  if options.dry_run { Log.line("stamp: dry run, so nothing was written") }
   0
 }

@@ -37,6 +37,14 @@ test "a file is stamped, and each change is reported" with scenarios {
   })
 }
 
+test "a dry run shows the same report, and writes nothing" with scenarios {
+  with_tool(() => {
+    expect run_command("--dry-run {release} build.toml")
+      == CommandResult { stdout: build_report, stderr: "stamp: dry run, so nothing was written\n" }
+    expect is_untouched()
+  })
+}
+
 test "a file with no placeholders isn't an error" with scenarios {
   with_tool(() => {
     expect run_command("{release} plain.txt")
@@ -44,9 +52,9 @@ test "a file with no placeholders isn't an error" with scenarios {
   })
 }
 
-test "a value that's too long refuses the whole file" with scenarios {
+test "a value that's too long refuses the whole file, even in a dry run" with scenarios {
   with_tool(() => {
-    refused = run_command("{release.replace("9ab", "9abc")} build.toml")
+    refused = run_command("{release.replace("9ab", "9abc")} build.toml{each("", " --dry-run")}")
     reason = "the commit has 13 bytes, but its placeholder at byte 55 has 12"
     expect refused
       == CommandResult { exit_code: 1, stderr: "stamp: build.toml: refused: {reason}\n" }

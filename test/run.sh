@@ -22,10 +22,15 @@ mkdir -p gen/bin
 printf '\000\377\303\251\r\n[@VERSION@]\000[@DATE__@][@COMMIT__@]' > original
 printf '\000\377\303\251\r\n1.2.3      \0002027-01-070123456789ab' > stamped
 
-# A binary file keeps its other bytes and its mode.
 cp original gen/bin/app
 chmod 750 gen/bin/app
+expect_exit 0 --dry-run ./bin/app
+cmp original gen/bin/app
+mv out dry_report
+
+# A binary file keeps its other bytes and its mode.
 expect_exit 0 ./bin/app
+cmp dry_report out
 cmp stamped gen/bin/app
 expect_text out './bin/app: version at byte 6, length 11: 1.2.3'
 test -n "$(find gen/bin/app -perm 750)"
