@@ -13,6 +13,26 @@ import ./report
 import ./scanner
 import ./stamping { Values }
 
+// The command has only one way to write.
+claim never uses files except [files.read, file_changes.Snapshot.replace_if_unchanged]
+
+// It saves only over the file that it read, and only after the scanner's ranges passed their check.
+// Those ranges then hold the values from the command line, and nothing else has changed.
+claim before file_changes.Snapshot.replace_if_unchanged(seen, path, saved, _) {
+  (any file_changes.snapshot(read_path, _) returned snapshot {
+    read_path == path and snapshot.bytes == seen.bytes
+  })
+    and seen.bytes is some(contents)
+    and last scanner.find_stamps returned layout
+    and layout.size == contents.size
+    and stamping.same_outside(contents, saved, layout.ranges)
+    and any cli.read<Options>(_, _, _, _, _) returned options {
+      not options.dry_run and every range in layout.ranges {
+        stamping.holds(saved, range, requested(options, range.kind))
+      }
+    }
+}
+
 // An empty value or a stray line ending is nearly always a slip in the build script.
 type Value = Text
   where not it.is_empty(), "can't be empty",
@@ -34,6 +54,15 @@ Options is cli.Cli {
   version as "--version VERSION",
   date as "--date DATE",
   commit as "--commit COMMIT"
+}
+
+// What the user asked to have in a placeholder. It shares no code with the command.
+spec fn requested(options: Options, kind: scanner.Kind) -> [u8] {
+  match kind {
+    :version => options.version.bytes
+    :date => "{options.date}".bytes
+    :commit => options.commit.bytes
+  }
 }
 
 // FILE leads out of FOLDER, or through a folder that this user can't enter.
