@@ -13,8 +13,12 @@ import ./report
 import ./scanner
 import ./stamping { Values }
 
-// The command has only one way to write.
-claim never uses files except [files.read, file_changes.Snapshot.replace_if_unchanged]
+// The command has only one way to change a file.
+claim never uses files except [
+  files.read,
+  io.sync_parent,
+  file_changes.Snapshot.replace_if_unchanged,
+]
 
 // It saves only over the file that it read, and only after the scanner's ranges passed their check.
 // Those ranges then hold the values from the command line, and nothing else has changed.
@@ -78,7 +82,15 @@ fn stamp_file(folder: Path, name: Str, values: Values, is_dry_run: Bool) -> Text
   contents = seen.bytes else fail io.error(path, :missing)
   layout = scanner.find_stamps(grants.readable(folder), name, contents.size)
   stamped = stamping.stamp(contents, layout, values)
-  if not is_dry_run and not layout.ranges.is_empty() { seen.replace_if_unchanged(path, stamped) }
+  if not is_dry_run {
+    if layout.ranges.is_empty() {
+      // An interrupted run may have stamped the file without making that last through a power cut.
+      io.sync_parent(path)
+    } else {
+      seen.replace_if_unchanged(path, stamped)
+    }
+  }
+
   report.of_stamps(name, layout.ranges, values)
 }
 

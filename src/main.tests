@@ -1,6 +1,9 @@
 // These tests run the real main on a simulated machine. The real Python can't see that machine's
 // disk, and reads a copy of testdata/out instead, so the disk starts with the same files.
-import server/scenarios { CommandResult, read_file, run_command, start_command }
+import glue
+import sim
+import server/scenarios { CommandResult, read_file, run_command, start_command, write_file }
+import ./scanner { Range, Scanner }
 
 const build_file: [u8] = embed "../testdata/out/build.toml"
 const plain_file: [u8] = embed "../testdata/out/plain.txt"
@@ -92,5 +95,120 @@ test "a lost report has its own exit code, since the file was stamped" with scen
     process.close_output()
     expect process.wait_for_exit(1m) == 3
     expect read_file(build_path) == stamped_file
+  })
+}
+
+// Always reports these ranges, whatever the file holds.
+type FaultyScanner { ranges: List<Range> }
+
+FaultyScanner is Scanner {
+  fn scan(self, _folder: grants.Readable, _name: [u8], _size: Size) -> List<Range>
+      fails glue.LibraryError {
+    @ranges
+  }
+}
+
+test "a range that overlaps or overruns refuses the whole file" with scenarios {
+  sim.allow_panics(1)
+  ranges: List<Range> = [
+    Range { start: 11, length: 12, kind: :version },
+    Range { start: each(22, build_file.size - 11), length: 12, kind: :commit },
+  ]
+  with Scanner = FaultyScanner { ranges } {
+    with_tool(() => {
+      refused = run_command("{release} build.toml")
+      expect refused.exit_code == 1 and refused.stdout == ""
+      expect refused.stderr.contains("build.toml: refused: the scanner's ranges overlap, overrun")
+      expect is_untouched()
+    })
+  }
+}
+
+// Stands in for Python where the file changes during a test, since it reads the simulated disk.
+// It only knows build.toml and its placeholders.
+type DiskScanner {}
+
+DiskScanner is Scanner {
+  fn scan(self, _folder: grants.Readable, _name: [u8], size: Size) -> List<Range>
+      fails glue.LibraryError {
+    found = io.open(build_path).read_exact(0, size) catch e {
+      fail glue.LibraryError { message: "{e}" }
+    }
+
+    contents = found else fail glue.LibraryError { message: "the file changed" }
+
+    placeholders: List<(Str, scanner.Kind)> = [
+      ("[@VERSION_@]", :version),
+      ("[@DATE__@]", :date),
+      ("[@COMMIT__@]", :commit),
+    ]
+    placeholders.filter_map(((text, kind)) => Range {
+      start: try contents.find_bytes(text),
+      length: text.size,
+      kind,
+    })
+  }
+}
+
+test "whatever fails, the file is stamped whole or not at all"
+    with scenarios, Scanner = DiskScanner {} {
+  with_tool(() => scenarios.check_all_or_nothing("{release} build.toml"))
+}
+
+table Concurrent | options: Str {
+  this_release   | "--version 1.2.3"
+  next_release   | "--version 2.0"
+  dry_run        | "--version 1.2.3 --dry-run"
+}
+
+fn Concurrent.command(self) -> Text { "{release.replace("--version 1.2.3", @options)} build.toml" }
+
+test "two runs at once act as if one ran after the other" with scenarios, Scanner = DiskScanner {} {
+  first = each(Concurrent.all)
+  second = each(Concurrent.all)
+  with_tool(() => scenarios.check_concurrent(first.command(), second.command(), busy: ["changed"]))
+}
+
+// Generates the file again just before one of a run's file operations, and says what came of it.
+fn regenerate_at(operation: Int) -> Str {
+  extra = "debug = false\n"
+  regenerated = build_file.utf8_lossy() + extra
+  write_file(build_path, build_file)
+  (run, written) = sim.pause_at_file_operation(
+    operation,
+    1m,
+    () => run_command("{release} build.toml"),
+    _ => write_file(build_path, regenerated),
+  )
+  if written is none { return "never reached" }
+
+  contents = read_file(build_path) else panic("the file is gone")
+  match run.exit_code {
+    0 if contents == stamped_file + extra => "stamped"
+    2 if contents == regenerated => "noticed"
+    0 if contents == stamped_file => "lost"
+    0 if contents == regenerated => "came after"
+    else => "damaged"
+  }
+}
+
+test "a file that's generated again during a run is noticed, up to the save"
+    with scenarios, Scanner = DiskScanner {} {
+  with_tool(() => {
+    var outcomes = List<Str>()
+    for operation in 1..=40 { outcomes.push(regenerate_at(operation)) }
+
+    // No check can see a write that comes between the save's last look and its rename.
+    outcomes.dedup()
+    expect outcomes == ["stamped", "noticed", "lost", "came after", "never reached"]
+  })
+}
+
+test "a scanner that fails leaves the file untouched" with scenarios {
+  Scanner.scan.answer_next(glue.LibraryError { message: "MemoryError" })
+  with_tool(() => {
+    expect run_command("{release} build.toml")
+      == CommandResult { exit_code: 2, stderr: "stamp: build.toml: the scan failed: MemoryError\n" }
+    expect is_untouched()
   })
 }
