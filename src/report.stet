@@ -14,7 +14,9 @@ pub fn of_stamps(name: Str, ranges: [Range], values: Values) -> Text {
     lines.add("{file}: {range.kind} {place}: {values.for_kind(range.kind)}\n")
   }
 
-  lines + "{file}: {ranges.size.with_noun("stamp", "stamps")}\n"
+  // Scripts may read the count, so it has no commas, as it would from `with_noun`.
+  noun = if ranges.size == 1 { "stamp" } else { "stamps" }
+  lines + "{file}: {ranges.size} {noun}\n"
 }
 
 pub fn too_long(range: Range, values: Values) -> Text {
