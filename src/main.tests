@@ -102,7 +102,7 @@ test "a lost report has its own exit code, since the file was stamped" with scen
 type FaultyScanner { ranges: List<Range> }
 
 FaultyScanner is Scanner {
-  fn scan(self, _folder: grants.Readable, _name: [u8], _size: Size) -> List<Range>
+  fn scan(self, _folder: grants.Readable, _name: Str, _size: Size) -> List<Range>
       fails glue.LibraryError {
     @ranges
   }
@@ -129,7 +129,7 @@ test "a range that overlaps or overruns refuses the whole file" with scenarios {
 type DiskScanner {}
 
 DiskScanner is Scanner {
-  fn scan(self, _folder: grants.Readable, _name: [u8], size: Size) -> List<Range>
+  fn scan(self, _folder: grants.Readable, _name: Str, size: Size) -> List<Range>
       fails glue.LibraryError {
     found = io.open(build_path).read_exact(0, size) catch e {
       fail glue.LibraryError { message: "{e}" }

@@ -5,8 +5,14 @@ import stamp_offsets
 from stet import Kind, Range
 
 
-def scan(folder: str, name: bytes, size: int) -> list[Range]:
-    with open(os.path.join(os.fsencode(folder), name), "rb") as file:
+def path_bytes(path: str) -> bytes:
+    """Stet spells a byte of a path that isn't UTF-8 as U+10FE00 plus that byte."""
+    escapes = {0x10FE00 + byte: 0xDC00 + byte for byte in range(0x80, 0x100)}
+    return path.translate(escapes).encode("utf-8", "surrogateescape")
+
+
+def scan(folder: str, name: str, size: int) -> list[Range]:
+    with open(path_bytes(os.path.join(folder, name)), "rb") as file:
         contents = file.read()
 
     # A file that's still being generated could have stamps that this read missed.

@@ -4,7 +4,6 @@
 import glue
 import grants
 import runtime
-import system
 import tasks
 
 pub type Kind = version | date | commit
@@ -15,7 +14,7 @@ pub data Range { start: Int, length: Int, kind: Kind }
 pub port Scanner {
   // Reports the placeholders in the file `name` of `folder`, in order. The scanner reads the file
   // itself, and fails unless it has `size` bytes, as it had when the caller read it.
-  scan(folder: grants.Readable, name: [u8], size: Size) readonly -> List<Range>
+  scan(folder: grants.Readable, name: Str, size: Size) readonly -> List<Range>
     fails glue.LibraryError
     guarded claim if succeeds { result.all(range => is_inside(range, size)) }
     guarded claim if succeeds {
@@ -49,9 +48,7 @@ pub fn find_stamps(folder: grants.Readable, name: Str, size: Size) -> Layout fai
   claim if succeeds { result.size == size }
 
   // An answer that breaks a guarded claim is a panic. Isolating the call makes it a refusal.
-  tasks.isolated(() => {
-    Layout { size, ranges: Scanner.scan(folder, system.raw_name_bytes(name), size) }
-  }) catch e {
+  tasks.isolated(() => { Layout { size, ranges: Scanner.scan(folder, name, size) } }) catch e {
     fail match e {
       glue.LibraryError(error) => ScanError.failed(error.message)
       tasks.StopReport(_) if broke_guarded_claim() => ScanError.bad_range

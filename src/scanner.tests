@@ -31,7 +31,7 @@ test "an exception in Python is a failure" { expect ranges_in("missing", 0) fail
 type FakeScanner { ranges: List<Range> }
 
 FakeScanner is Scanner {
-  fn scan(self, _folder: grants.Readable, _name: [u8], _size: Size) -> List<Range>
+  fn scan(self, _folder: grants.Readable, _name: Str, _size: Size) -> List<Range>
       fails glue.LibraryError {
     @ranges
   }

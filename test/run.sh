@@ -50,11 +50,16 @@ expect_exit 1 short
 expect_text err 'the date has 10 bytes, but its placeholder at byte 12 has 9'
 cmp short gen/short
 
-# Python and Stet agree on a name that isn't UTF-8.
+# Python and Stet agree on a file's or a folder's name that isn't UTF-8.
 name=$(printf 'caf\351')
 cp original "gen/$name"
 expect_exit 0 "$name"
 cmp stamped "gen/$name"
+
+mkdir "$name"
+cp original "$name/app"
+"$PROGRAM" --version 1.2.3 --date 2027-01-07 --commit 0123456789ab "$name" app > out
+cmp stamped "$name/app"
 
 # A link is followed only inside the folder.
 cp original gen/target
