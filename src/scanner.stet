@@ -47,8 +47,13 @@ pub type ScanError = bad_range | failed(Text)
 pub fn find_stamps(folder: grants.Readable, name: Str, size: Size) -> Layout fails ScanError {
   claim if succeeds { result.size == size }
 
+  // The scanner's answer is taken whole. No range is dropped or mended to make it pass.
+  claim if succeeds {
+    any Scanner.scan(_, _, _) returned ranges { result.ranges == ranges }
+  }
+
   // An answer that breaks a guarded claim is a panic. Isolating the call makes it a refusal.
-  tasks.isolated(() => { Layout { size, ranges: Scanner.scan(folder, name, size) } }) catch e {
+  tasks.isolated(() => Layout { size, ranges: Scanner.scan(folder, name, size) }) catch e {
     fail match e {
       glue.LibraryError(error) => ScanError.failed(error.message)
       tasks.StopReport(_) if broke_guarded_claim() => ScanError.bad_range
