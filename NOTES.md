@@ -20,3 +20,19 @@
 4. A dry run writes nothing, and shows the same report as a real run.
 5. A file is never left half stamped, whatever fails.
 6. The scanner can't change any file.
+
+## Other rules
+- All three values are required, even if the file doesn't use them. The date is never taken from the
+  clock, so that a build can be repeated.
+- A version or a commit can't be empty or have control characters, and has to be UTF-8. It's written
+  as it is, with no escaping for the file's own syntax.
+- Placeholders are found only as ASCII bytes, so those in UTF-16 text aren't.
+- An empty range is bad, and so are ranges that aren't in the file's order.
+- A bad range means a bug in the scanner, so a call stack is printed before the refusal.
+- FILE can't be absolute or lead out of FOLDER. A link that stays inside is followed, and remains a
+  link.
+- A stamped file keeps its permissions, and the user needs to be able to write it and its folder. A
+  dry run doesn't check that.
+- A file with no placeholders isn't rewritten, so it keeps its modification time.
+- If the disk fails during the save, the exit code is 2 and the file may be the old one or the
+  stamped one. Running the command again finishes the job.
