@@ -20,6 +20,7 @@
 4. A dry run writes nothing, and shows the same report as a real run.
 5. A file is never left half stamped, whatever fails.
 6. The scanner can't change any file.
+7. The ranges come from the same file, with the same contents, as the one that's saved.
 
 ## Other rules
 - All three values are required, even if the file doesn't use them. The date is never taken from the
@@ -33,6 +34,8 @@
   link.
 - A stamped file keeps its permissions, and the user needs to be able to write it and its folder. A
   dry run doesn't check that.
+- If the file changes between the command's read and the scanner's, the exit code is 2 and nothing
+  is saved or reported, even in a dry run.
 - A file with no placeholders isn't rewritten, so it keeps its modification time.
 - If the disk fails during the save, the exit code is 2 and the file may be the old one or the
   stamped one. Running the command again finishes the job.

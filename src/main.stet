@@ -80,7 +80,7 @@ fn stamp_file(folder: Path, name: Str, values: Values, is_dry_run: Bool) -> Text
 
   seen = file_changes.snapshot(path)
   contents = seen.bytes else fail io.error(path, :missing)
-  layout = scanner.find_stamps(grants.readable(folder), name, contents.size)
+  layout = scanner.find_stamps(grants.readable(folder), name, contents)
   stamped = stamping.stamp(contents, layout, values)
   if not is_dry_run {
     if layout.ranges.is_empty() {

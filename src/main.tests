@@ -1,5 +1,6 @@
 // These tests run the real main on a simulated machine. The real Python can't see that machine's
 // disk, and reads a copy of testdata/out instead, so the disk starts with the same files.
+import crc
 import glue
 import sim
 import server/scenarios { CommandResult, read_file, run_command, start_command, write_file }
@@ -89,6 +90,23 @@ test "a value that's missing or malformed is an error" with scenarios {
   })
 }
 
+// Only the command sees this write, so it's as if the file changed between the two reads, and then
+// changed back before the save could notice.
+test "ranges from other contents of the same size aren't used" with scenarios {
+  with_tool(() => {
+    (name, contents) = each(
+      ("build.toml", concat(["\n", build_file[..build_file.size - 1]])),
+      ("build.toml", List.filled(build_file.size, u8('x'))),
+      ("plain.txt", concat(["[@VERSION@]".pad_end(plain_file.size)])),
+    )
+    write_file("testdata/out/{name}", contents)
+    reason = "RuntimeError: the file changed while it was being read"
+    expect run_command("{release} {name}{each("", " --dry-run")}")
+      == CommandResult { exit_code: 2, stderr: "stamp: {name}: the scan failed: {reason}\n" }
+    expect scenarios.read_file_bytes("testdata/out/{name}") == contents
+  })
+}
+
 test "a lost report has its own exit code, since the file was stamped" with scenarios {
   with_tool(() => {
     process = start_command("{release} build.toml")
@@ -102,7 +120,7 @@ test "a lost report has its own exit code, since the file was stamped" with scen
 type FaultyScanner { ranges: List<Range> }
 
 FaultyScanner is Scanner {
-  fn scan(self, _folder: grants.Readable, _name: Str, _size: Size) -> List<Range>
+  fn scan(self, _folder: grants.Readable, _name: Str, _size: Size, _checksum: u32) -> List<Range>
       fails glue.LibraryError {
     @ranges
   }
@@ -129,13 +147,14 @@ test "a range that overlaps or overruns refuses the whole file" with scenarios {
 type DiskScanner {}
 
 DiskScanner is Scanner {
-  fn scan(self, _folder: grants.Readable, _name: Str, size: Size) -> List<Range>
+  fn scan(self, _folder: grants.Readable, _name: Str, size: Size, checksum: u32) -> List<Range>
       fails glue.LibraryError {
     found = io.open(build_path).read_exact(0, size) catch e {
       fail glue.LibraryError { message: "{e}" }
     }
 
     contents = found else fail glue.LibraryError { message: "the file changed" }
+    if crc.crc32(0, contents) != checksum { fail glue.LibraryError { message: "the file changed" } }
 
     placeholders: List<(Str, scanner.Kind)> = [
       ("[@VERSION_@]", :version),
@@ -169,10 +188,14 @@ test "two runs at once act as if one ran after the other" with scenarios, Scanne
   with_tool(() => scenarios.check_concurrent(first.command(), second.command(), busy: ["changed"]))
 }
 
+fn with_extra_line(file: Str) -> Text { "{file}debug = false\n" }
+
+// Moves every placeholder, and keeps the file's size.
+fn with_line_ending_first(file: Str) -> Text { "\n{file.trim_suffix("\n")}" }
+
 // Generates the file again just before one of a run's file operations, and says what came of it.
-fn regenerate_at(operation: Int) -> Str {
-  extra = "debug = false\n"
-  regenerated = build_file.utf8_lossy() + extra
+fn regenerate_at(operation: Int, change: fn(Str) -> Text) -> Str {
+  regenerated = change(build_file.utf8_lossy())
   write_file(build_path, build_file)
   (run, written) = sim.pause_at_file_operation(
     operation,
@@ -184,7 +207,7 @@ fn regenerate_at(operation: Int) -> Str {
 
   contents = read_file(build_path) else panic("the file is gone")
   match run.exit_code {
-    0 if contents == stamped_file + extra => "stamped"
+    0 if contents == change(stamped_file) => "stamped"
     2 if contents == regenerated => "noticed"
     0 if contents == stamped_file => "lost"
     0 if contents == regenerated => "came after"
@@ -195,8 +218,15 @@ fn regenerate_at(operation: Int) -> Str {
 test "a file that's generated again during a run is noticed, up to the save"
     with scenarios, Scanner = DiskScanner {} {
   with_tool(() => {
+    keeps_size = each(false, true)
     var outcomes = List<Str>()
-    for operation in 1..=40 { outcomes.push(regenerate_at(operation)) }
+    for operation in 1..=40 {
+      outcomes.push(regenerate_at(operation, file => if keeps_size {
+        with_line_ending_first(file)
+      } else {
+        with_extra_line(file)
+      }))
+    }
 
     // No check can see a write that comes between the save's last look and its rename.
     outcomes.dedup()

@@ -1,6 +1,7 @@
 // Asks the Python module where a file's stamps are. scanner.py answers the port.
 //
 // Nothing can be proved about Python, so each answer is checked as it arrives.
+import crc
 import glue
 import grants
 import runtime
@@ -13,8 +14,9 @@ pub data Range { start: Int, length: Int, kind: Kind }
 
 pub port Scanner {
   // Reports the placeholders in the file `name` of `folder`, in order. The scanner reads the file
-  // itself, and fails unless it has `size` bytes, as it had when the caller read it.
-  scan(folder: grants.Readable, name: Str, size: Size) readonly -> List<Range>
+  // itself, and fails unless that has the size and the CRC-32 of what the caller read. Otherwise
+  // the ranges could be those of other contents.
+  scan(folder: grants.Readable, name: Str, size: Size, checksum: u32) readonly -> List<Range>
     fails glue.LibraryError
     guarded claim if succeeds { result.all(range => is_inside(range, size)) }
     guarded claim if succeeds {
@@ -44,16 +46,23 @@ pub type Layout { pub readonly size: Size, pub readonly ranges: List<Range> }
 
 pub type ScanError = bad_range | failed(Text)
 
-pub fn find_stamps(folder: grants.Readable, name: Str, size: Size) -> Layout fails ScanError {
-  claim if succeeds { result.size == size }
+// `contents` is what the caller read from that file.
+pub fn find_stamps(folder: grants.Readable, name: Str, contents: [u8]) -> Layout fails ScanError {
+  claim if succeeds { result.size == contents.size }
 
   // The scanner's answer is taken whole. No range is dropped or mended to make it pass.
   claim if succeeds {
-    any Scanner.scan(_, _, _) returned ranges { result.ranges == ranges }
+    any Scanner.scan(_, _, _, _) returned ranges { result.ranges == ranges }
   }
 
+  size = contents.size
+  checksum = crc.crc32(0, contents)
+
   // An answer that breaks a guarded claim is a panic. Isolating the call makes it a refusal.
-  tasks.isolated(() => Layout { size, ranges: Scanner.scan(folder, name, size) }) catch e {
+  tasks.isolated(() => Layout {
+    size,
+    ranges: Scanner.scan(folder, name, size, checksum),
+  }) catch e {
     fail match e {
       glue.LibraryError(error) => ScanError.failed(error.message)
       tasks.StopReport(_) if broke_guarded_claim() => ScanError.bad_range

@@ -3,35 +3,46 @@ import sim
 const build_file: [u8] = embed "../testdata/out/build.toml"
 const plain_file: [u8] = embed "../testdata/out/plain.txt"
 
-fn ranges_in(name: Str, size: Size) -> List<Range> {
-  find_stamps(grants.readable("testdata/out"), name, size).ranges
+fn ranges_in(name: Str, contents: [u8]) -> List<Range> {
+  find_stamps(grants.readable("testdata/out"), name, contents).ranges
 }
 
 // These tests call the real Python, in its sandbox.
 
 test "Python reports each placeholder's start, length and kind" {
-  expect ranges_in("build.toml", build_file.size) == [
+  expect ranges_in("build.toml", build_file) == [
     Range { start: 11, length: 12, kind: :version },
     Range { start: 33, length: 10, kind: :date },
     Range { start: 55, length: 12, kind: :commit },
   ]
-  expect ranges_in("plain.txt", plain_file.size).is_empty()
+  expect ranges_in("plain.txt", plain_file).is_empty()
 }
 
 test "a file whose size has changed since it was read isn't scanned" {
-  expect ranges_in("build.toml", build_file.size + each(-1, 1)) fails :failed(
+  contents = each(copy build_file[..build_file.size - 1], concat([build_file, "\n"]))
+  expect ranges_in("build.toml", contents) fails :failed(
     "RuntimeError: the file changed while it was being read"
   )
 }
 
-test "an exception in Python is a failure" { expect ranges_in("missing", 0) fails :failed(_) }
+test "a file in which any one byte has changed since it was read isn't scanned" {
+  for at in 0..build_file.size {
+    var contents = copy build_file
+    contents[at] ^= 1
+    expect ranges_in("build.toml", contents) fails :failed(
+      "RuntimeError: the file changed while it was being read"
+    )
+  }
+}
+
+test "an exception in Python is a failure" { expect ranges_in("missing", "") fails :failed(_) }
 
 // The real module never reports a bad range, so these tests use a scanner that does.
 
 type FakeScanner { ranges: List<Range> }
 
 FakeScanner is Scanner {
-  fn scan(self, _folder: grants.Readable, _name: Str, _size: Size) -> List<Range>
+  fn scan(self, _folder: grants.Readable, _name: Str, _size: Size, _checksum: u32) -> List<Range>
       fails glue.LibraryError {
     @ranges
   }
@@ -39,7 +50,7 @@ FakeScanner is Scanner {
 
 fn check_answer(spans: [(Int, Int)], size: Size) -> List<Range> {
   ranges = spans.map(((start, length)) => Range { start, length, kind: :date })
-  with Scanner = FakeScanner { ranges } { ranges_in("any", size) }
+  with Scanner = FakeScanner { ranges } { ranges_in("any", List.filled(size, u8(0))) }
 }
 
 test "ranges may touch each other and the ends of the file" {

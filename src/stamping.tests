@@ -5,7 +5,7 @@ const values = Values { version: "1.2", date: "2027-01-07", commit: "é" }
 
 fn stamp_ranges(contents: [u8], ranges: List<Range>) -> List<u8> {
   Scanner.scan.answer_next(ranges)
-  stamp(contents, scanner.find_stamps(grants.readable("out"), "any", contents.size), values)
+  stamp(contents, scanner.find_stamps(grants.readable("out"), "any", contents), values)
 }
 
 test "each value is padded to its range, and other bytes stay" {
