@@ -37,6 +37,9 @@ The Python module is python/stamp_offsets.py. Other Python can import it and cal
 These hold whatever Python answers.
 - The command saves only if every reported range is wholly inside the file and no two overlap. That
   rule is checked on every answer, and the proof is that no save can skip the check.
+- Python is asked at most once, about the FOLDER and FILE on the command line, and is given the size
+  and CRC-32 of what the command read there. The command saves only over that file, and only with
+  the ranges of that answer.
 - What it saves has the size of what it read, and the same bytes outside the reported ranges.
 - Each range in what it saves holds the whole value from the command line, and then only spaces. So
   if a value is too long for any of its ranges, nothing is saved.
@@ -44,8 +47,9 @@ These hold whatever Python answers.
 - A dry run saves nothing, and the command has no other way to change a file.
 
 ## What's only tested
-- That Python scans the right file and finds its placeholders, and that good ranges pass the check.
-  A wrong range that's inside the file and overlaps no other would be stamped.
+- That Python opens the file that it's asked about, and gives up if the size or the CRC-32 differs.
+- That Python finds the placeholders, and that good ranges pass the check. A wrong range that's
+  inside the file and overlaps no other would be stamped.
 - That a good file does get saved, the exit codes, and the report, which is the same in a dry run.
 - That a kill, a power cut or a failing disk leaves the old file or the stamped one, and that two
   runs at once act as if one came after the other, unless one fails because the file changed.

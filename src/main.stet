@@ -2,6 +2,7 @@
 //
 // Fills in the placeholders of one generated file, and prints what it changed.
 import cli
+import crc
 import file_changes
 import file_details
 import grants
@@ -35,6 +36,38 @@ claim before file_changes.Snapshot.replace_if_unchanged(seen, path, saved, _) {
         stamping.holds(saved, range, requested(options, range.kind))
       }
     }
+}
+
+// The scanner is asked once, about the folder and the file on the command line, and is given the
+// size and the checksum of what the command read from that file.
+claim before scanner.Scanner.scan(granted, name, size, checksum) {
+  not scanner.Scanner.scan called and any cli.read<Options>(_, _, _, _, _) returned options {
+    name == options.file
+      and identical(granted, grants.readable(options.folder.path()))
+      and any file_changes.snapshot(path, _) returned snapshot {
+        is_named(path, options)
+          and snapshot.bytes is some(contents)
+          and size == contents.size
+          and checksum == crc.crc32_of(0, contents)
+      }
+  }
+}
+
+// It saves only over that file, and only if the scan was for the contents that it replaces.
+claim before file_changes.Snapshot.replace_if_unchanged(seen, path, _, _) {
+  (any cli.read<Options>(_, _, _, _, _) returned options { is_named(path, options) })
+    and seen.bytes is some(contents)
+    and last scanner.find_stamps returned layout
+    and any scanner.Scanner.scan(_, _, size, checksum) returned ranges {
+      ranges == layout.ranges and size == contents.size and checksum == crc.crc32_of(0, contents)
+    }
+}
+
+// The path is where FILE leads in FOLDER.
+spec fn is_named(path: Path, options: Options) -> Bool {
+  any file_details.resolve_inside(folder, name, _) returned resolved {
+    folder == options.folder.path() and name == options.file and resolved == path
+  }
 }
 
 // An empty value or a stray line ending is nearly always a slip in the build script.
