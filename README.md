@@ -43,14 +43,18 @@ These hold whatever Python answers.
 - What it saves has the size of what it read, and the same bytes outside the reported ranges.
 - Each range in what it saves holds the whole value from the command line, and then only spaces. So
   if a value is too long for any of its ranges, nothing is saved.
-- Filling in good ranges is refused only if a value is too long.
+- Once the ranges have passed their check, the exit code is 1 just when a value is too long for one
+  of them. No run that exits with 1 has tried to save.
+- A real run that exits with 0 or 3 has saved the file, unless Python reported no ranges. In that
+  case nothing is saved.
 - A dry run saves nothing, and the command has no other way to change a file.
+- Given the same ranges, a dry run and a real run that both exit with 0 print the same report.
 
 ## What's only tested
 - That Python opens the file that it's asked about, and gives up if the size or the CRC-32 differs.
 - That Python finds the placeholders, and that good ranges pass the check. A wrong range that's
   inside the file and overlaps no other would be stamped.
-- That a good file does get saved, the exit codes, and the report, which is the same in a dry run.
+- That a run on a good file succeeds, the other exit codes, and what the report says.
 - That a kill, a power cut or a failing disk leaves the old file or the stamped one, and that two
   runs at once act as if one came after the other, unless one fails because the file changed.
 - That Python can't write in the folder, or read the files beside it. Its sandbox enforces that as

@@ -70,6 +70,11 @@ spec fn is_named(path: Path, options: Options) -> Bool {
   }
 }
 
+// A file with no placeholders isn't rewritten.
+claim before file_changes.Snapshot.replace_if_unchanged(_, _, _, _) {
+  last scanner.find_stamps returned layout and not layout.ranges.is_empty()
+}
+
 // An empty value or a stray line ending is nearly always a slip in the build script.
 type Value = Text
   where not it.is_empty(), "can't be empty",
@@ -131,7 +136,43 @@ fn report_error(exit_code: u8, name: Str, message: Str) -> u8 {
   io.report(exit_code, "stamp: {system.unquoted_line(name)}: {system.unquoted_line(message)}")
 }
 
+// The command line was wrong, or asked for help.
+spec fn has_no_options() -> Bool { cli.read<Options>(_, _, _, _, _) failed _ }
+
 fn main() -> u8 {
+  // Apart from --help, a run succeeds only after a scan. A real run has then saved its stamps.
+  claim if result == 0 or result == 3 {
+    has_no_options() or any cli.read<Options>(_, _, _, _, _) returned options {
+      last scanner.find_stamps returned layout
+        and (options.dry_run
+          or layout.ranges.is_empty()
+          or file_changes.Snapshot.replace_if_unchanged returned _)
+    }
+  }
+
+  // A file that's refused is untouched.
+  claim if result == 1 { file_changes.Snapshot.replace_if_unchanged never called }
+
+  // Good ranges are refused just when a value is too long for one of them, even in a dry run.
+  claim if last cli.read<Options>(_, _, _, _, _) returned options
+      and last scanner.find_stamps returned layout {
+    (result == 1)
+      == any range in layout.ranges { requested(options, range.kind).size > range.length }
+  }
+
+  // The report depends on the file's name, the ranges and the values, and not on --dry-run.
+  claim if result == 0 {
+    has_no_options() or any cli.read<Options>(_, _, _, _, _) returned options {
+      last scanner.find_stamps returned layout
+        and io.printed()
+          == report.of_stamps(options.file, layout.ranges, Values {
+            version: options.version,
+            date: "{options.date}",
+            commit: options.commit,
+          }).bytes
+    }
+  }
+
   options = cli.read<Options>("stamp") catch e { return cli.report(e) }
   name = options.file
   values = Values { version: options.version, date: "{options.date}", commit: options.commit }
