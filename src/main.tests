@@ -90,6 +90,36 @@ test "a value that's missing or malformed is an error" with scenarios {
   })
 }
 
+test "an absolute FILE is refused, even if it's in the folder" with scenarios {
+  with_tool(() => {
+    // The simulated machine's working folder is /here.
+    name = each("/here/{build_path}", "/build.toml")
+    outside = "stamp: {name}: it's outside testdata/out, or access is denied\n"
+    expect run_command("{release} {name}") == CommandResult { exit_code: 2, stderr: outside }
+    expect is_untouched()
+  })
+}
+
+test "neither a version nor a commit can be empty or have a control character" with scenarios {
+  with_tool(() => {
+    (option, good) = each(("--version", "1.2.3"), ("--commit", "0123456789ab"))
+    bad = each("", "a\x1b", "\x01a", "a\x7fb", "a\u{85}")
+    reason = if bad == "" { "can't be empty" } else { "has to be UTF-8 with no control characters" }
+    expect run_command("{release.replace("{option} {good}", "{option}={bad}")} build.toml")
+      == CommandResult { exit_code: 2, stderr: "stamp: {option}: {reason} (see --help)\n" }
+    expect is_untouched()
+  })
+}
+
+test "all three values are required, even if the file uses none" with scenarios {
+  with_tool(() => {
+    (option, value) =
+      each(("--version", "1.2.3"), ("--date", "2027-01-07"), ("--commit", "0123456789ab"))
+    expect run_command("{release.replace("{option} {value} ", "")} plain.txt")
+      == CommandResult { exit_code: 2, stderr: "stamp: {option} is needed (see --help)\n" }
+  })
+}
+
 // Only the command sees this write, so it's as if the file changed between the two reads, and then
 // changed back before the save could notice.
 test "ranges from other contents of the same size aren't used" with scenarios {

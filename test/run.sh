@@ -18,13 +18,25 @@ expect_text() {
   grep -qF -- "$2" "$1" || { echo "expected '$2' in $1, but got: $(cat "$1")"; exit 1; }
 }
 
+# Checks that a file in gen/ is the same inode, with the same modification time, after a run.
+expect_not_rewritten() {
+  file=gen/$2
+  touch -t 200101010000 "$file" long_ago
+  inode=$(ls -i "$file")
+  expect_exit "$@"
+  if [ "$(ls -i "$file")" != "$inode" ] || [ -n "$(find "$file" -newer long_ago)" ]; then
+    echo "$*: the file was rewritten"
+    exit 1
+  fi
+}
+
 mkdir -p gen/bin
 printf '\000\377\303\251\r\n[@VERSION@]\000[@DATE__@][@COMMIT__@]' > original
 printf '\000\377\303\251\r\n1.2.3      \0002027-01-070123456789ab' > stamped
 
 cp original gen/bin/app
 chmod 750 gen/bin/app
-expect_exit 0 --dry-run ./bin/app
+expect_not_rewritten 0 ./bin/app --dry-run
 cmp original gen/bin/app
 mv out dry_report
 
@@ -37,18 +49,35 @@ test -n "$(find gen/bin/app -perm 750)"
 test "$(ls -A gen/bin)" = app
 
 # A second run finds nothing to do.
-expect_exit 0 bin/app
+expect_not_rewritten 0 bin/app
 expect_text out 'no placeholders'
 cmp stamped gen/bin/app
 
 : > gen/empty
-expect_exit 0 empty
+expect_not_rewritten 0 empty
 
 # The last placeholder is too short, so the first isn't stamped either.
 printf '[@VERSION@] [@DATE_@]' | tee short > gen/short
-expect_exit 1 short
+expect_not_rewritten 1 short
 expect_text err 'the date has 10 bytes, but its placeholder at byte 12 has 9'
 cmp short gen/short
+
+# A version or a commit has to be UTF-8, with no line ending. An option's last value is the one used.
+cp original gen/values
+line_feed='
+'
+for option in --version --commit; do
+  for bad in "$(printf 'caf\351')" "$(printf '\355\240\200')" "1$line_feed" "$(printf '1\r')"; do
+    expect_exit 2 values "$option" "$bad"
+    expect_text err "$option: has to be UTF-8 with no control characters"
+    cmp original gen/values
+  done
+done
+
+# A value is written as it is, with no escaping, even if it looks like a placeholder.
+printf '"[@VERSION@]" [@COMMIT@]' > gen/values
+expect_exit 0 values --version ' "<a&b>\1' --commit '[@DATE@]'
+printf '%s' '" "<a&b>\1  " [@DATE@]  ' | cmp - gen/values
 
 # Python and Stet agree on a file's or a folder's name that isn't UTF-8.
 name=$(printf 'caf\351')
@@ -73,6 +102,15 @@ ln -s ../outside gen/escape
 expect_exit 2 escape
 expect_exit 2 ../outside
 cmp original outside
+
+# An absolute FILE is refused, wherever it leads.
+cp original gen/inside
+for name in "$PWD/outside" "$PWD/gen/inside" /inside; do
+  expect_exit 2 "$name"
+  expect_text err "it's outside gen"
+done
+cmp original outside
+cmp original gen/inside
 
 expect_exit 2 bin
 expect_exit 0 --help
