@@ -110,6 +110,18 @@ spec fn requested(options: Options, kind: scanner.Kind) -> [u8] {
 // FILE leads out of FOLDER, or through a folder that this user can't enter.
 data Unreachable {}
 
+// The file has a permission that its replacement wouldn't get.
+data SpecialMode {}
+
+// Setuid, setgid and sticky. Setting them again after the save wouldn't be part of its one step,
+// and would be unsafe where the save makes this user the file's owner.
+const special_mode_bits = 0o7000
+
+fn has_special_mode(path: Path) -> Bool {
+  metadata = file_details.metadata(path, follow: true) else fail io.error(path, :missing)
+  (metadata.mode & special_mode_bits) != 0
+}
+
 // Returns the report.
 fn stamp_file(folder: Path, name: Str, values: Values, is_dry_run: Bool) -> Text {
   path = file_details.resolve_inside(folder, name, :follow) catch io.Error { reason: :denied, .. } {
@@ -120,6 +132,8 @@ fn stamp_file(folder: Path, name: Str, values: Values, is_dry_run: Bool) -> Text
   contents = seen.bytes else fail io.error(path, :missing)
   layout = scanner.find_stamps(grants.readable(folder), name, contents)
   stamped = stamping.stamp(contents, layout, values)
+  if not layout.ranges.is_empty() and has_special_mode(path) { fail SpecialMode {} }
+
   if not is_dry_run {
     if layout.ranges.is_empty() {
       // An interrupted run may have stamped the file without making that last through a power cut.
@@ -187,6 +201,8 @@ fn main() -> u8 {
       scanner.ScanError(:failed(reason)) => report_error(2, name, "the scan failed: {reason}")
       Unreachable(_) =>
         report_error(2, name, "it's outside {options.folder.text()}, or access is denied")
+      SpecialMode(_) =>
+        report_error(2, name, "saving it would drop its setuid, setgid or sticky bit")
       io.Error(e) => io.report(2, "stamp: {system.unquoted_line(e.unquoted())}")
     }
   }

@@ -1,6 +1,7 @@
 // These tests run the real main on a simulated machine. The real Python can't see that machine's
 // disk, and reads a copy of testdata/out instead, so the disk starts with the same files.
 import crc
+import file_details
 import glue
 import sim
 import server/scenarios { CommandResult, read_file, run_command, start_command, write_file }
@@ -134,6 +135,21 @@ test "ranges from other contents of the same size aren't used" with scenarios {
     expect run_command("{release} {name}{each("", " --dry-run")}")
       == CommandResult { exit_code: 2, stderr: "stamp: {name}: the scan failed: {reason}\n" }
     expect scenarios.read_file_bytes("testdata/out/{name}") == contents
+  })
+}
+
+test "a file or a folder that can't be written is an error, but not in a dry run" with scenarios {
+  with_tool(() => {
+    if each(true, false) {
+      file_details.chmod("testdata/out/build.toml", 0o444)
+    } else {
+      file_details.chmod("testdata/out", 0o555)
+    }
+
+    expect run_command("--dry-run {release} build.toml").stdout == build_report
+    expect run_command("{release} build.toml")
+      == CommandResult { exit_code: 2, stderr: "stamp: {build_path}: access is denied\n" }
+    expect is_untouched()
   })
 }
 

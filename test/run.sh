@@ -62,6 +62,28 @@ expect_not_rewritten 1 short
 expect_text err 'the date has 10 bytes, but its placeholder at byte 12 has 9'
 cmp short gen/short
 
+# A save can't keep a setuid, setgid or sticky bit, so such a file isn't stamped.
+for mode in 4755 2755 1755; do
+  cp original gen/special
+  chmod "$mode" gen/special
+  expect_not_rewritten 2 special --dry-run
+  expect_not_rewritten 2 special
+  expect_text err 'saving it would drop its setuid, setgid or sticky bit'
+  test -n "$(find gen/special -perm "$mode")"
+
+  # That doesn't matter if there's nothing to stamp.
+  cp stamped gen/special
+  chmod "$mode" gen/special
+  expect_not_rewritten 0 special
+done
+
+# Another hard link keeps the old bytes.
+cp original gen/first
+ln gen/first gen/second
+expect_exit 0 first
+cmp stamped gen/first
+cmp original gen/second
+
 # A version or a commit has to be UTF-8, with no line ending. An option's last value is the one used.
 cp original gen/values
 line_feed='
