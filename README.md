@@ -57,7 +57,7 @@ These hold whatever Python answers.
 - That a run on a good file succeeds, the other exit codes, and what the report says.
 - That a kill, a power cut or a failing disk leaves the old file or the stamped one, and that two
   runs at once act as if one came after the other, unless one fails because the file changed.
-- That Python can't write in the folder, or read the files beside it. Its sandbox enforces that as
+- That Python can't change a file, or read the files beside the folder. Its sandbox enforces that as
   it runs.
 
 Stamp a file only after its generator has finished. A write by another program during a run is

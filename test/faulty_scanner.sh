@@ -45,3 +45,16 @@ expect_untouched 'open("gen/file", "wb")' 2 'the scan failed: PermissionError'
 expect_untouched 'open("gen/new", "wb")' 2 'the scan failed: PermissionError'
 expect_untouched 'os.remove("gen/file")' 2 'the scan failed: PermissionError'
 expect_untouched 'open("original", "rb")' 2 'the scan failed: PermissionError'
+
+# Nor can it change a file in another way, in the folder or outside it.
+for change in \
+  'os.truncate("gen/file", 5)' \
+  'os.rename("gen/file", "gen/moved")' \
+  'os.link("gen/file", "gen/link")' \
+  'os.chmod("gen/file", 0o777)' \
+  'os.utime("gen/file", (0, 0))' \
+  'open("original", "ab")' \
+  'import subprocess; subprocess.run(["cp", "/dev/null", "gen/file"])'
+do
+  expect_untouched "$change" 2 'the scan failed: PermissionError'
+done
