@@ -5,7 +5,8 @@ was. A Python module finds the placeholders, and the command checks its answer b
 
 ## Running it
 `stet release -o out/stamp` builds it, given Python 3.11 or later and a C compiler. Ship the whole
-of out/, since the program needs the folder stamp.foreign beside it.
+of out/, since the program needs the folder stamp.foreign beside it. The machine that runs it
+needs the shared libraries that Python uses, including zlib.
 
     $ mkdir -p /tmp/gen
     $ echo 'app [@VERSION@] built [@DATE__@] from [@COMMIT__@]' > /tmp/gen/about.txt
@@ -45,16 +46,25 @@ These hold whatever Python answers.
   if a value is too long for any of its ranges, nothing is saved.
 - Once the ranges have passed their check, the exit code is 1 just when a value is too long for one
   of them. No run that exits with 1 has tried to save.
-- A real run that exits with 0 or 3 has saved the file, unless Python reported no ranges. In that
-  case nothing is saved.
+- Apart from `--help`, a real run that exits with 0 or 3 has saved the file, unless Python reported
+  no ranges. In that case nothing is saved.
 - A dry run saves nothing, and the command has no other way to change a file.
 - Given the same ranges, a dry run and a real run that both exit with 0 print the same report.
 
+The proofs stop at the calls to Python and to Stet's libraries, which find the path, read and save.
+They don't say that a run succeeds, or that it never panics.
+
 ## What's only tested
 - That Python opens the file that it's asked about, and gives up if the size or the CRC-32 differs.
+  Other contents of the same size have the same CRC-32 about once in four billion times. They also
+  do if someone crafts them to, or if both end with their own CRC-32.
 - That Python finds the placeholders, and that good ranges pass the check. A wrong range that's
   inside the file and overlaps no other would be stamped.
 - That a run on a good file succeeds, the other exit codes, and what the report says.
+- That a FILE that's absolute or leads out of FOLDER is refused, and so is a value that's empty, has
+  a control character or isn't UTF-8. These are checked on every run.
+- That a stamped file keeps its permissions, and that one with a setuid, setgid or sticky bit is
+  left alone.
 - That a kill, a power cut or a failing disk leaves the old file or the stamped one, and that two
   runs at once act as if one came after the other, unless one fails because the file changed.
 - That Python can't change a file, or read the files beside the folder. Its sandbox enforces that as
