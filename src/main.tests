@@ -9,6 +9,7 @@ import ./scanner { Range, Scanner }
 
 const build_file: [u8] = embed "../testdata/out/build.toml"
 const plain_file: [u8] = embed "../testdata/out/plain.txt"
+const image_file: [u8] = embed "../testdata/out/image.bin"
 const build_path = "testdata/out/build.toml"
 
 const release = "--version 1.2.3 --date 2027-01-07 --commit 0123456789ab testdata/out"
@@ -135,6 +136,21 @@ test "ranges from other contents of the same size aren't used" with scenarios {
     expect run_command("{release} {name}{each("", " --dry-run")}")
       == CommandResult { exit_code: 2, stderr: "stamp: {name}: the scan failed: {reason}\n" }
     expect scenarios.read_file_bytes("testdata/out/{name}") == contents
+  })
+}
+
+// Firmware images often end like this, and then they all have the same CRC-32.
+fn with_own_crc(body: [u8]) -> List<u8> { concat([body, crc.crc32(0, body).le_bytes()]) }
+
+test "ranges from other contents of the same size and CRC-32 aren't used" with scenarios {
+  expect image_file == with_own_crc("[@VERSION@] boot code")
+  with_tool(() => {
+    contents = with_own_crc("boot code [@VERSION@]")
+    write_file("testdata/out/image.bin", contents)
+    reason = "RuntimeError: the file changed while it was being read"
+    expect run_command("{release} image.bin{each("", " --dry-run")}")
+      == CommandResult { exit_code: 2, stderr: "stamp: image.bin: the scan failed: {reason}\n" }
+    expect scenarios.read_file_bytes("testdata/out/image.bin") == contents
   })
 }
 

@@ -1,0 +1,1 @@
+[@VERSION@] boot codeRV
