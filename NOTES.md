@@ -37,8 +37,8 @@
   link.
 - A stamped file keeps its permissions, and the user needs to be able to write it and its folder. A
   dry run doesn't check that.
-- If the file's size or CRC-32 changes between the command's read and the scanner's, the exit code
-  is 2, even in a dry run, and nothing is saved.
+- If the file changes between the command's read and the scanner's, the exit code is 2, even in a
+  dry run, and nothing is saved.
 - A file with no placeholders isn't rewritten, so it keeps its modification time.
 - If the disk fails during the save, the exit code is 2 and the file may be the old one or the
   stamped one. Running the command again finishes the job.

@@ -6,7 +6,7 @@ was. A Python module finds the placeholders, and the command checks its answer b
 ## Running it
 `stet release -o out/stamp` builds it, given Python 3.11 or later and a C compiler. Ship the whole
 of out/, since the program needs the folder stamp.foreign beside it. The machine that runs it
-needs the shared libraries that Python uses, including zlib.
+needs the shared libraries that Python uses.
 
     $ mkdir -p /tmp/gen
     $ echo 'app [@VERSION@] built [@DATE__@] from [@COMMIT__@]' > /tmp/gen/about.txt
@@ -39,7 +39,7 @@ These hold whatever Python answers.
 - The command saves only if every reported range is wholly inside the file and no two overlap. That
   rule is checked on every answer, and the proof is that no save can skip the check.
 - Python is asked at most once, about the FOLDER and FILE on the command line, and is given the size
-  and CRC-32 of what the command read there. The command saves only over that file, and only with
+  and SHA-256 of what the command read there. The command saves only over that file, and only with
   the ranges of that answer.
 - What it saves has the size of what it read, and the same bytes outside the reported ranges.
 - Each range in what it saves holds the whole value from the command line, and then only spaces. So
@@ -55,9 +55,7 @@ The proofs stop at the calls to Python and to Stet's libraries, which find the p
 They don't say that a run succeeds, or that it never panics.
 
 ## What's only tested
-- That Python opens the file that it's asked about, and gives up if the size or the CRC-32 differs.
-  Other contents of the same size have the same CRC-32 about once in four billion times. They also
-  do if someone crafts them to, or if both end with their own CRC-32.
+- That Python opens the file that it's asked about, and gives up if the size or the SHA-256 differs.
 - That Python finds the placeholders, and that good ranges pass the check. A wrong range that's
   inside the file and overlaps no other would be stamped.
 - That a run on a good file succeeds, the other exit codes, and what the report says.

@@ -2,12 +2,12 @@
 //
 // Fills in the placeholders of one generated file, and prints what it changed.
 import cli
-import crc
 import file_changes
 import file_details
 import grants
 import io
 import printf
+import sha256
 import system
 import time
 import ./report
@@ -39,8 +39,8 @@ claim before file_changes.Snapshot.replace_if_unchanged(seen, path, saved, _) {
 }
 
 // The scanner is asked once, about the folder and the file on the command line, and is given the
-// size and the checksum of what the command read from that file.
-claim before scanner.Scanner.scan(granted, name, size, checksum) {
+// size and the digest of what the command read from that file.
+claim before scanner.Scanner.scan(granted, name, size, digest) {
   not scanner.Scanner.scan called and any cli.read<Options>(_, _, _, _, _) returned options {
     name == options.file
       and identical(granted, grants.readable(options.folder.path()))
@@ -48,7 +48,7 @@ claim before scanner.Scanner.scan(granted, name, size, checksum) {
         is_named(path, options)
           and snapshot.bytes is some(contents)
           and size == contents.size
-          and checksum == crc.crc32_of(0, contents)
+          and digest == sha256.sha256_of(contents)
       }
   }
 }
@@ -58,8 +58,8 @@ claim before file_changes.Snapshot.replace_if_unchanged(seen, path, _, _) {
   (any cli.read<Options>(_, _, _, _, _) returned options { is_named(path, options) })
     and seen.bytes is some(contents)
     and last scanner.find_stamps returned layout
-    and any scanner.Scanner.scan(_, _, size, checksum) returned ranges {
-      ranges == layout.ranges and size == contents.size and checksum == crc.crc32_of(0, contents)
+    and any scanner.Scanner.scan(_, _, size, digest) returned ranges {
+      ranges == layout.ranges and size == contents.size and digest == sha256.sha256_of(contents)
     }
 }
 

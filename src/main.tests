@@ -3,9 +3,10 @@
 import crc
 import file_details
 import glue
+import sha256
 import sim
 import server/scenarios { CommandResult, read_file, run_command, start_command, write_file }
-import ./scanner { Range, Scanner }
+import ./scanner { Digest, Range, Scanner }
 
 const build_file: [u8] = embed "../testdata/out/build.toml"
 const plain_file: [u8] = embed "../testdata/out/plain.txt"
@@ -182,7 +183,7 @@ test "a lost report has its own exit code, since the file was stamped" with scen
 type FaultyScanner { ranges: List<Range> }
 
 FaultyScanner is Scanner {
-  fn scan(self, _folder: grants.Readable, _name: Str, _size: Size, _checksum: u32) -> List<Range>
+  fn scan(self, _folder: grants.Readable, _name: Str, _size: Size, _digest: Digest) -> List<Range>
       fails glue.LibraryError {
     @ranges
   }
@@ -209,14 +210,14 @@ test "a range that overlaps or overruns refuses the whole file" with scenarios {
 type DiskScanner {}
 
 DiskScanner is Scanner {
-  fn scan(self, _folder: grants.Readable, _name: Str, size: Size, checksum: u32) -> List<Range>
+  fn scan(self, _folder: grants.Readable, _name: Str, size: Size, digest: Digest) -> List<Range>
       fails glue.LibraryError {
     found = io.open(build_path).read_exact(0, size) catch e {
       fail glue.LibraryError { message: "{e}" }
     }
 
     contents = found else fail glue.LibraryError { message: "the file changed" }
-    if crc.crc32(0, contents) != checksum { fail glue.LibraryError { message: "the file changed" } }
+    if sha256.sha256(contents) != digest { fail glue.LibraryError { message: "the file changed" } }
 
     placeholders: List<(Str, scanner.Kind)> = [
       ("[@VERSION_@]", :version),

@@ -1,6 +1,6 @@
 """The Python side of scanner.stet. It passes on what stamp_offsets reports, without checking it."""
+import hashlib
 import os
-import zlib
 
 import stamp_offsets
 from stet import Kind, Range
@@ -12,12 +12,12 @@ def path_bytes(path: str) -> bytes:
     return path.translate(escapes).encode("utf-8", "surrogateescape")
 
 
-def scan(folder: str, name: str, size: int, checksum: int) -> list[Range]:
+def scan(folder: str, name: str, size: int, digest: bytes) -> list[Range]:
     with open(path_bytes(os.path.join(folder, name)), "rb") as file:
         contents = file.read()
 
     # A file that's still being generated may not be what the command read, even at the same size.
-    if len(contents) != size or zlib.crc32(contents) != checksum:
+    if len(contents) != size or hashlib.sha256(contents).digest() != digest:
         raise RuntimeError("the file changed while it was being read")
 
     stamps = stamp_offsets.scan(contents)

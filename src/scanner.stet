@@ -1,10 +1,10 @@
 // Asks the Python module where a file's stamps are. scanner.py answers the port.
 //
 // Nothing can be proved about Python, so each answer is checked as it arrives.
-import crc
 import glue
 import grants
 import runtime
+import sha256
 import tasks
 
 pub type Kind = version | date | commit
@@ -12,11 +12,14 @@ pub type Kind = version | date | commit
 // Where the scanner says that a placeholder is, in bytes.
 pub data Range { start: Int, length: Int, kind: Kind }
 
+// The SHA-256 of a file. A CRC won't do, since all files that end with their own CRC share one.
+pub type Digest = [u8; 32]
+
 pub port Scanner {
   // Reports the placeholders in the file `name` of `folder`, in order. The scanner reads the file
-  // itself, and fails unless that has the size and the CRC-32 of what the caller read. Otherwise
+  // itself, and fails unless that has the size and the digest of what the caller read. Otherwise
   // the ranges could be those of other contents.
-  scan(folder: grants.Readable, name: Str, size: Size, checksum: u32) readonly -> List<Range>
+  scan(folder: grants.Readable, name: Str, size: Size, digest: Digest) readonly -> List<Range>
     fails glue.LibraryError
     guarded claim if succeeds { result.all(range => is_inside(range, size)) }
     guarded claim if succeeds {
@@ -56,13 +59,10 @@ pub fn find_stamps(folder: grants.Readable, name: Str, contents: [u8]) -> Layout
   }
 
   size = contents.size
-  checksum = crc.crc32(0, contents)
+  digest = sha256.sha256(contents)
 
   // An answer that breaks a guarded claim is a panic. Isolating the call makes it a refusal.
-  tasks.isolated(() => Layout {
-    size,
-    ranges: Scanner.scan(folder, name, size, checksum),
-  }) catch e {
+  tasks.isolated(() => Layout { size, ranges: Scanner.scan(folder, name, size, digest) }) catch e {
     fail match e {
       glue.LibraryError(error) => ScanError.failed(error.message)
       tasks.StopReport(_) if broke_guarded_claim() => ScanError.bad_range

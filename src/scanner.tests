@@ -42,7 +42,7 @@ test "an exception in Python is a failure" { expect ranges_in("missing", "") fai
 type FakeScanner { ranges: List<Range> }
 
 FakeScanner is Scanner {
-  fn scan(self, _folder: grants.Readable, _name: Str, _size: Size, _checksum: u32) -> List<Range>
+  fn scan(self, _folder: grants.Readable, _name: Str, _size: Size, _digest: Digest) -> List<Range>
       fails glue.LibraryError {
     @ranges
   }
