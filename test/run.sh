@@ -77,6 +77,17 @@ for mode in 4755 2755 1755; do
   expect_not_rewritten 0 special
 done
 
+# A generator that still has the file open would write the rest to the file that was replaced.
+exec 3> gen/growing
+cat original >&3
+expect_not_rewritten 2 growing
+expect_text err 'a program still has it open for writing'
+expect_not_rewritten 2 growing --dry-run
+cat original >&3
+exec 3>&-
+expect_exit 0 growing
+cat stamped stamped | cmp - gen/growing
+
 # Another hard link keeps the old bytes.
 cp original gen/first
 ln gen/first gen/second
