@@ -297,6 +297,30 @@ test "a file that's generated again during a run is noticed, up to the save"
   })
 }
 
+test "wherever a generator has got to, a run loses none of its output"
+    with scenarios, Scanner = DiskScanner {} {
+  with_tool(() => {
+    keeps_file_open = each(false, true)
+    for written in 0..=build_file.size {
+      write_file(build_path, build_file[..written])
+      generator = if keeps_file_open {
+        some(io.open_to_write("testdata/out/build.toml"))
+      } else {
+        none
+      }
+
+      _ = run_command("{release} build.toml")
+      file = take generator else io.open_to_write("testdata/out/build.toml")
+      file.add(build_file[written..])
+      file.close()
+
+      // This stamps whatever the first run didn't.
+      expect run_command("{release} build.toml").exit_code == 0
+      expect read_file(build_path) == stamped_file
+    }
+  })
+}
+
 test "a scanner that fails leaves the file untouched" with scenarios {
   Scanner.scan.answer_next(glue.LibraryError { message: "MemoryError" })
   with_tool(() => {
