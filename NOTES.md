@@ -39,6 +39,7 @@
   dry run doesn't check that.
 - If the file changes between the command's read and the scanner's, the exit code is 2, even in a
   dry run, and nothing is saved.
+- If a file with placeholders is open for writing, the exit code is 2, even in a dry run.
 - A file with no placeholders isn't rewritten, so it keeps its modification time.
 - If the disk fails during the save, the exit code is 2 and the file may be the old one or the
   stamped one. Running the command again finishes the job.

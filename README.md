@@ -63,12 +63,15 @@ They don't say that a run succeeds, or that it never panics.
   a control character or isn't UTF-8. These are checked on every run.
 - That a stamped file keeps its permissions, and that one with a setuid, setgid or sticky bit is
   left alone.
+- That a file that a program still has open for writing is left alone.
 - That a kill, a power cut or a failing disk leaves the old file or the stamped one, and that two
   runs at once act as if one came after the other, unless one fails because the file changed.
 - That Python can't change a file, or read the files beside the folder. Its sandbox enforces that as
   it runs.
 
-Stamp a file only after its generator has finished. A write by another program during a run is
-noticed up to the save's last check, but one in the instant after that is lost.
+Stamp a file only after its generator has finished. A file that a program has open for writing isn't
+stamped, but only Linux can tell that, on a local disk, to root or the file's owner. A write during
+a run is noticed up to the save's last check. If a writer gets past both checks, whatever it then
+writes through that open file is lost.
 
 The file is held in memory, which takes about three times its size.

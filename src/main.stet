@@ -110,8 +110,11 @@ spec fn requested(options: Options, kind: scanner.Kind) -> [u8] {
 // FILE leads out of FOLDER, or through a folder that this user can't enter.
 data Unreachable {}
 
-// The file has a permission that its replacement wouldn't get.
-data SpecialMode {}
+// What a file could lose, since a save puts a new file in its place.
+table Loss     | message: Str {
+  special_mode | "saving it would drop its setuid, setgid or sticky bit"
+  later_writes | "a program still has it open for writing"
+}
 
 // Setuid, setgid and sticky. Setting them again after the save wouldn't be part of its one step,
 // and would be unsafe where the save makes this user the file's owner.
@@ -120,6 +123,14 @@ const special_mode_bits = 0o7000
 fn has_special_mode(path: Path) -> Bool {
   metadata = file_details.metadata(path, follow: true) else fail io.error(path, :missing)
   (metadata.mode & special_mode_bits) != 0
+}
+
+fn loss_from_saving(path: Path) -> Loss? {
+  if has_special_mode(path) { return :special_mode }
+
+  // Where the system can't tell, it's up to the user to wait for the generator.
+  if io.is_open_for_writing(path) else false { return :later_writes }
+  none
 }
 
 // Returns the report.
@@ -132,7 +143,7 @@ fn stamp_file(folder: Path, name: Str, values: Values, is_dry_run: Bool) -> Text
   contents = seen.bytes else fail io.error(path, :missing)
   layout = scanner.find_stamps(grants.readable(folder), name, contents)
   stamped = stamping.stamp(contents, layout, values)
-  if not layout.ranges.is_empty() and has_special_mode(path) { fail SpecialMode {} }
+  if not layout.ranges.is_empty() and loss_from_saving(path) is some(loss) { fail loss }
 
   if not is_dry_run {
     if layout.ranges.is_empty() {
@@ -201,8 +212,7 @@ fn main() -> u8 {
       scanner.ScanError(:failed(reason)) => report_error(2, name, "the scan failed: {reason}")
       Unreachable(_) =>
         report_error(2, name, "it's outside {options.folder.text()}, or access is denied")
-      SpecialMode(_) =>
-        report_error(2, name, "saving it would drop its setuid, setgid or sticky bit")
+      Loss(loss) => report_error(2, name, loss.message)
       io.Error(e) => io.report(2, "stamp: {system.unquoted_line(e.unquoted())}")
     }
   }
