@@ -9,9 +9,9 @@
   report says so, and the exit code is 0.
 - **Does "in place" mean the same inode?** It's taken to mean the same name. The file is replaced in
   one step, so that a crash can't leave it half stamped. Another hard link keeps the old bytes.
-- **Should a file with a setuid, setgid or sticky bit be stamped?** The replacement wouldn't have
-  that bit, so the file is left untouched and the exit code is 2, even in a dry run. Set the bit
-  after stamping.
+- **Should a file with capabilities, or with a setuid, setgid or sticky bit, be stamped?** The
+  replacement wouldn't have them, so the file is left untouched and the exit code is 2, even in a
+  dry run. Set them after stamping.
 
 ## Rules that must always hold
 1. A stamped file has the same size as before, and every byte outside the reported ranges is

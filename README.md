@@ -61,8 +61,8 @@ They don't say that a run succeeds, or that it never panics.
 - That a run on a good file succeeds, the other exit codes, and what the report says.
 - That a FILE that's absolute or leads out of FOLDER is refused, and so is a value that's empty, has
   a control character or isn't UTF-8. These are checked on every run.
-- That a stamped file keeps its permissions, and that one with a setuid, setgid or sticky bit is
-  left alone.
+- That a stamped file keeps its permissions, and that one with capabilities or with a setuid, setgid
+  or sticky bit is left alone.
 - That a file that a program still has open for writing is left alone.
 - That a kill, a power cut or a failing disk leaves the old file or the stamped one, and that two
   runs at once act as if one came after the other, unless one fails because the file changed.

@@ -113,6 +113,7 @@ data Unreachable {}
 // What a file could lose, since a save puts a new file in its place.
 table Loss     | message: Str {
   special_mode | "saving it would drop its setuid, setgid or sticky bit"
+  capabilities | "saving it would drop its capabilities"
   later_writes | "a program still has it open for writing"
 }
 
@@ -125,8 +126,16 @@ fn has_special_mode(path: Path) -> Bool {
   (metadata.mode & special_mode_bits) != 0
 }
 
+// A save keeps a file's other extended attributes, but not the one that setcap writes.
+fn has_capabilities(path: Path) -> Bool {
+  file = io.open(path)
+  names = file_details.attributes(file) catch io.Error { reason: :unsupported, .. } { return false }
+  names.any(name => name == "security.capability".bytes)
+}
+
 fn loss_from_saving(path: Path) -> Loss? {
   if has_special_mode(path) { return :special_mode }
+  if has_capabilities(path) { return :capabilities }
 
   // Where the system can't tell, it's up to the user to wait for the generator.
   if io.is_open_for_writing(path) else false { return :later_writes }

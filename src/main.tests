@@ -170,6 +170,14 @@ test "a file or a folder that can't be written is an error, but not in a dry run
   })
 }
 
+test "a disk that has no extended attributes doesn't stop a run" with scenarios {
+  FileInfo.read_attributes.answer_next(:failed(:unsupported))
+  with_tool(() => {
+    expect run_command("{release} build.toml") == CommandResult { stdout: build_report }
+    expect read_file(build_path) == stamped_file
+  })
+}
+
 test "a lost report has its own exit code, since the file was stamped" with scenarios {
   with_tool(() => {
     process = start_command("{release} build.toml")

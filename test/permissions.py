@@ -55,9 +55,14 @@ os.mkdir("gen")
 mixes = [mix for size in range(5) for mix in itertools.combinations(ATTRIBUTES, size)]
 for mode, owner, mix in itertools.product([0o640, 0o755, 0o4755, 0o2755, 0o1755], [0, 1234], mixes):
     create(b"[@VERSION@]", mode, owner, mix)
-    exit_code, _, contents = stamp()
+    exit_code, message, contents = stamp()
+
+    # The scanner's sandbox gives up root's right to read other users' private files.
+    is_readable = owner == 0 or mode & 0o004 != 0
+    assert (b"the scan failed: PermissionError" not in message) == is_readable, message
+
     can_be_kept = mode <= 0o777 and "security.capability" not in mix
-    expected = (0, b"1          ") if can_be_kept else (2, b"[@VERSION@]")
+    expected = (0, b"1          ") if is_readable and can_be_kept else (2, b"[@VERSION@]")
     assert (exit_code, contents) == expected, (oct(mode), owner, mix, exit_code, contents)
 
 create(b"[@VERSION@]", 0o755, 0, ["security.capability"])
