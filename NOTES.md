@@ -12,6 +12,10 @@
 - **Should a file with capabilities, or with a setuid, setgid or sticky bit, be stamped?** The
   replacement wouldn't have them, so the file is left untouched and the exit code is 2, even in a
   dry run. Set them after stamping.
+- **Should the scanner read the file itself?** SPEC.md advises it, so it does. But its sandbox can't
+  be given a FOLDER that's `/`, has HOME below it, is in /dev (even /dev/shm), or has a line feed in
+  its name. Nor does it have root's right to read another user's private file. Each of these is exit
+  code 2. Handing Python the bytes, with no access to the folder, would lift them all.
 
 ## Rules that must always hold
 1. A stamped file has the same size as before, and every byte outside the reported ranges is
@@ -37,9 +41,13 @@
   link.
 - A stamped file keeps its permissions, and the user needs to be able to write it and its folder. A
   dry run doesn't check that.
+- Another user's file becomes yours when you stamp it, unless you're root.
+- A stamped file loses its `security.ima` attribute, which was a hash of the old contents.
 - If the file changes between the command's read and the scanner's, the exit code is 2, even in a
   dry run, and nothing is saved.
 - If a file with placeholders is open for writing, the exit code is 2, even in a dry run.
 - A file with no placeholders isn't rewritten, so it keeps its modification time.
 - If the disk fails during the save, the exit code is 2 and the file may be the old one or the
   stamped one. Running the command again finishes the job.
+- A run that's killed while it saves may leave a hidden `.NAME.….saving~` file beside the file.
+  Running the command again removes it.

@@ -46,8 +46,8 @@ These hold whatever Python answers.
   if a value is too long for any of its ranges, nothing is saved.
 - Once the ranges have passed their check, the exit code is 1 just when a value is too long for one
   of them. No run that exits with 1 has tried to save.
-- Apart from `--help`, a real run that exits with 0 or 3 has saved the file, unless Python reported
-  no ranges. In that case nothing is saved.
+- Once its options are accepted, a real run that exits with 0 or 3 has saved the file, unless Python
+  reported no ranges. In that case nothing is saved.
 - A dry run saves nothing, and the command has no other way to change a file.
 - Given the same ranges, a dry run and a real run that both exit with 0 print the same report.
 
@@ -58,7 +58,8 @@ They don't say that a run succeeds, or that it never panics.
 - That Python opens the file that it's asked about, and gives up if the size or the SHA-256 differs.
 - That Python finds the placeholders, and that good ranges pass the check. A wrong range that's
   inside the file and overlaps no other would be stamped.
-- That a run on a good file succeeds, the other exit codes, and what the report says.
+- That a run on a good file succeeds, that wrong options exit with 2, the other exit codes, and what
+  the report says.
 - That a FILE that's absolute or leads out of FOLDER is refused, and so is a value that's empty, has
   a control character or isn't UTF-8. These are checked on every run.
 - That a stamped file keeps its permissions, and that one with capabilities or with a setuid, setgid
@@ -74,4 +75,4 @@ stamped, but only Linux can tell that, on a local disk, to root or the file's ow
 a run is noticed up to the save's last check. If a writer gets past both checks, whatever it then
 writes through that open file is lost.
 
-The file is held in memory, which takes about three times its size.
+The file is held in memory, which takes about three times its size, and 100 bytes for each stamp.

@@ -126,7 +126,7 @@ fn has_special_mode(path: Path) -> Bool {
   (metadata.mode & special_mode_bits) != 0
 }
 
-// A save keeps a file's other extended attributes, but not the one that setcap writes.
+// A save keeps an ACL and most other extended attributes, but not the one that setcap writes.
 fn has_capabilities(path: Path) -> Bool {
   file = io.open(path)
   names = file_details.attributes(file) catch io.Error { reason: :unsupported, .. } { return false }
