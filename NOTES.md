@@ -1,21 +1,10 @@
 # Notes
 
 ## Open questions
-- **What does a placeholder look like?** SPEC.md doesn't say. It's `[@VERSION@]`, `[@DATE@]` or
-  `[@COMMIT@]`, with any number of underscores after the name to make room.
-- **Should a stamped file be stampable again?** A value replaces its whole placeholder, so it isn't.
-  A second run finds no placeholders, and the first run's values stay.
-- **Is a file with no placeholders an error?** It isn't, since most generated files have none. The
-  report says so, and the exit code is 0.
-- **Does "in place" mean the same inode?** It's taken to mean the same name. The file is replaced in
-  one step, so that a crash can't leave it half stamped. Another hard link keeps the old bytes.
-- **Should a file with capabilities, or with a setuid, setgid or sticky bit, be stamped?** The
-  replacement wouldn't have them, so the file is left untouched and the exit code is 2, even in a
-  dry run. Set them after stamping.
-- **Should the scanner read the file itself?** SPEC.md advises it, so it does. But its sandbox can't
-  be given a FOLDER that's `/`, has HOME below it, is in /dev (even /dev/shm), or has a line feed in
-  its name. Nor does it have root's right to read another user's private file. Each of these is exit
-  code 2. Handing Python the bytes, with no access to the folder, would lift them all.
+- **Should `--all` try a save before it writes the first file?** It only asks the system whether
+  the user may write each file and its folder, since a trial would write in a dry run. So a few
+  saves can still be denied partway: of a file whose group the user can't keep, and, in a sticky
+  folder, of another user's file or of one with a second hard link.
 
 ## Rules that must always hold
 1. A stamped file has the same size as before, and every byte outside the reported ranges is
@@ -28,8 +17,17 @@
 5. A file is never left half stamped, whatever fails.
 6. The scanner can't change any file.
 7. The ranges come from the same file, with the same contents, as the one that's saved.
+8. With `--all`, nothing is written unless every file has passed its checks.
+9. With `--all`, each file ends up untouched, or exactly as a run on it alone would leave it.
+10. Nothing that's skipped or outside FOLDER ever changes.
 
 ## Other rules
+- A value replaces its whole placeholder, so a second run finds none, and the first run's values
+  stay. But a value that itself looks like a placeholder is stamped by the next run.
+- "In place" means the same name. The file is replaced in one step, so another hard link keeps the
+  old bytes.
+- A file with placeholders that has capabilities, or a setuid, setgid or sticky bit, is left
+  untouched and the exit code is 2, even in a dry run. Set them after stamping.
 - All three values are required, even if the file doesn't use them. The date is never taken from the
   clock, so that a build can be repeated.
 - A version or a commit can't be empty or have control characters, and has to be UTF-8. It's written
@@ -40,7 +38,7 @@
 - FILE can't be absolute or lead out of FOLDER. A link that stays inside is followed, and remains a
   link.
 - A stamped file keeps its permissions, and the user needs to be able to write it and its folder. A
-  dry run doesn't check that.
+  dry run checks that only with `--all`.
 - Another user's file becomes yours when you stamp it, unless you're root.
 - A stamped file loses its `security.ima` attribute, which was a hash of the old contents.
 - If the file changes between the command's read and the scanner's, the exit code is 2, even in a
@@ -51,3 +49,18 @@
   stamped one. Running the command again finishes the job.
 - A run that's killed while it saves may leave a hidden `.NAME.….saving~` file beside the file.
   Running the command again removes it.
+
+With `--all`:
+- A link, pipe, socket or device is never followed, read or counted. Nor is a killed save's
+  `.NAME.….saving~` file. Each name of a file with hard links is stamped, unless it's skipped.
+- A `--skip` has to be spelled as the folder lists it, even on a disk that ignores case. Its `.`
+  parts and extra slashes are ignored, so a file's name may end with `/` too.
+- If a `--skip` is wrong, the run names each wrong one, and reads no file.
+- A file with a problem gets the one reason that a run on it alone would give. If it has
+  placeholders, it gets another line if it can't be written, and another if its folder can't.
+- A folder that can't be listed is put in order by its own name, so `a` precedes `a.txt`.
+- Just before its save, a file has to be a regular file that no link leads to, have the bytes that
+  were checked, and still pass the checks of its mode, its capabilities and its writers. Files with
+  no placeholders aren't looked at again.
+- The report is printed when the saving ends, so a run that's killed prints none. If a save fails
+  and the report is lost too, the exit code is 2.

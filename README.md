@@ -32,6 +32,10 @@ spaces. A date has 10 bytes, so it needs at least `[@DATE__@]`. Offsets count by
 | 2 | An argument is wrong, or the file couldn't be read, scanned or saved. |
 | 3 | The run succeeded, but its report couldn't be printed. |
 
+The scanner reads the files itself, in a sandbox. It can't be given a FOLDER that's `/`, has HOME
+below it, is in /dev (even /dev/shm), /proc or /sys, or has a line feed in its name. Nor does it
+have root's right to read another user's private file. Each of these is exit code 2.
+
 The Python module is python/stamp_offsets.py. Other Python can import it and call `scan(contents)`.
 
 ## What's proved
