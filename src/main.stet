@@ -10,6 +10,8 @@ import printf
 import sha256
 import system
 import time
+import ./checks { Checked }
+import ./problem { Problem, report_error }
 import ./report
 import ./scanner
 import ./stamping { Values }
@@ -110,50 +112,13 @@ spec fn requested(options: Options, kind: scanner.Kind) -> [u8] {
 // FILE leads out of FOLDER, or through a folder that this user can't enter.
 data Unreachable {}
 
-// What a file could lose, since a save puts a new file in its place.
-table Loss     | message: Str {
-  special_mode | "saving it would drop its setuid, setgid or sticky bit"
-  capabilities | "saving it would drop its capabilities"
-  later_writes | "a program still has it open for writing"
-}
-
-// Setuid, setgid and sticky. Setting them again after the save wouldn't be part of its one step,
-// and would be unsafe where the save makes this user the file's owner.
-const special_mode_bits = 0o7000
-
-fn has_special_mode(path: Path) -> Bool {
-  metadata = file_details.metadata(path, follow: true) else fail io.error(path, :missing)
-  (metadata.mode & special_mode_bits) != 0
-}
-
-// A save keeps an ACL and most other extended attributes, but not the one that setcap writes.
-fn has_capabilities(path: Path) -> Bool {
-  file = io.open(path)
-  names = file_details.attributes(file) catch io.Error { reason: :unsupported, .. } { return false }
-  names.any(name => name == "security.capability".bytes)
-}
-
-fn loss_from_saving(path: Path) -> Loss? {
-  if has_special_mode(path) { return :special_mode }
-  if has_capabilities(path) { return :capabilities }
-
-  // Where the system can't tell, it's up to the user to wait for the generator.
-  if io.is_open_for_writing(path) else false { return :later_writes }
-  none
-}
-
 // Returns the report.
 fn stamp_file(folder: Path, name: Str, values: Values, is_dry_run: Bool) -> Text {
   path = file_details.resolve_inside(folder, name, :follow) catch io.Error { reason: :denied, .. } {
     fail Unreachable {}
   }
 
-  seen = file_changes.snapshot(path)
-  contents = seen.bytes else fail io.error(path, :missing)
-  layout = scanner.find_stamps(grants.readable(folder), name, contents)
-  stamped = stamping.stamp(contents, layout, values)
-  if not layout.ranges.is_empty() and loss_from_saving(path) is some(loss) { fail loss }
-
+  Checked { seen, layout, stamped } = checks.check_file(folder, name, path, values)
   if not is_dry_run {
     if layout.ranges.is_empty() {
       // An interrupted run may have stamped the file without making that last through a power cut.
@@ -164,10 +129,6 @@ fn stamp_file(folder: Path, name: Str, values: Values, is_dry_run: Bool) -> Text
   }
 
   report.of_stamps(name, layout.ranges, values)
-}
-
-fn report_error(exit_code: u8, name: Str, message: Str) -> u8 {
-  io.report(exit_code, "stamp: {system.unquoted_line(name)}: {system.unquoted_line(message)}")
 }
 
 // The command line was wrong, or asked for help.
@@ -212,16 +173,11 @@ fn main() -> u8 {
   values = Values { version: options.version, date: "{options.date}", commit: options.commit }
   changes = stamp_file(options.folder.path(), name, values, options.dry_run) catch failure {
     return match failure {
-      stamping.TooLong(e) => report_error(1, name, "refused: {report.too_long(e.range, values)}")
-      scanner.ScanError(:bad_range) => report_error(
-        1,
-        name,
-        "refused: the scanner's ranges overlap, overrun the file or are out of order",
-      )
-      scanner.ScanError(:failed(reason)) => report_error(2, name, "the scan failed: {reason}")
+      stamping.TooLong(e) => Problem.too_long(name, e.range, values).log()
+      scanner.ScanError(e) => Problem.of_scan(name, e).log()
       Unreachable(_) =>
         report_error(2, name, "it's outside {options.folder.text()}, or access is denied")
-      Loss(loss) => report_error(2, name, loss.message)
+      checks.Loss(loss) => report_error(2, name, loss.message)
       io.Error(e) => io.report(2, "stamp: {system.unquoted_line(e.unquoted())}")
     }
   }

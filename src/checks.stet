@@ -1,0 +1,53 @@
+// The checks that a file has to pass before it's stamped. They only read.
+import file_changes
+import file_details
+import grants
+import io
+import ./scanner
+import ./stamping { Values }
+
+// What a file could lose, since a save puts a new file in its place.
+pub table Loss | message: Str {
+  special_mode | "saving it would drop its setuid, setgid or sticky bit"
+  capabilities | "saving it would drop its capabilities"
+  later_writes | "a program still has it open for writing"
+}
+
+// Setuid, setgid and sticky. Setting them again after the save wouldn't be part of its one step,
+// and would be unsafe where the save makes this user the file's owner.
+const special_mode_bits = 0o7000
+
+fn has_special_mode(path: Path) -> Bool {
+  metadata = file_details.metadata(path, follow: true) else fail io.error(path, :missing)
+  (metadata.mode & special_mode_bits) != 0
+}
+
+// A save keeps an ACL and most other extended attributes, but not the one that setcap writes.
+fn has_capabilities(path: Path) -> Bool {
+  file = io.open(path)
+  names = file_details.attributes(file) catch io.Error { reason: :unsupported, .. } { return false }
+  names.any(name => name == "security.capability".bytes)
+}
+
+pub fn loss_from_saving(path: Path) -> Loss? {
+  if has_special_mode(path) { return :special_mode }
+  if has_capabilities(path) { return :capabilities }
+
+  // Where the system can't tell, it's up to the user to wait for the generator.
+  if io.is_open_for_writing(path) else false { return :later_writes }
+  none
+}
+
+// A file that passed: what it held, where its stamps go and what it should become.
+pub data Checked { seen: file_changes.Snapshot, layout: scanner.Layout, stamped: List<u8> }
+
+// `path` is where `name` leads in `folder`.
+pub fn check_file(folder: Path, name: Str, path: Path, values: Values) -> Checked {
+  seen = file_changes.snapshot(path)
+  contents = seen.bytes else fail io.error(path, :missing)
+  layout = scanner.find_stamps(grants.readable(folder), name, contents)
+  stamped = stamping.stamp(contents, layout, values)
+  if not layout.ranges.is_empty() and loss_from_saving(path) is some(loss) { fail loss }
+
+  Checked { seen, layout, stamped }
+}
