@@ -23,6 +23,10 @@ pub fn Problem.of_scan(name: Str, error: ScanError) -> Problem {
   }
 }
 
+pub fn Problem.of_io(name: Str, error: io.Error) -> Problem {
+  Problem { name, reason: "{error.reason}" }
+}
+
 // Prints it to standard error, and returns its exit code.
 pub fn Problem.log(self) -> u8 {
   report_error(if @is_refusal { 1 } else { 2 }, @name, @reason)

@@ -1,0 +1,47 @@
+import file_details
+import system { FakeDisk }
+
+with Fs, Disk, FileInfo, FileControl = FakeDisk.new()
+
+fn create_files(names: [Str]) {
+  io.make_folders("gen")
+  for name in names { Fs.files["gen/{name}"] = [] }
+}
+
+test "files at any depth come in the byte order of their whole names" {
+  names: List<Text> = [".meta/deep/id", "Z.h", "a-b/c", "a.txt", "a/b.txt", "a0.txt", "é"]
+  create_files(names.reversed().map(name => name[..]))
+  io.make_folders("gen/empty")
+  expect list_files("gen") == Listing { files: names, problems: [] }
+}
+
+test "a name that isn't UTF-8 is ordered by its own bytes" {
+  stray_byte = system.decode_file_name([0x80])
+  create_files(["é", stray_byte, "z"])
+  expect list_files("gen").files == ["z", stray_byte, "é"]
+}
+
+test "links and pipes are passed over, but each name of a hard link is listed" {
+  create_files(["a/file"])
+  Fs.files["outside/file"] = []
+  file_details.make_symlink("a", "gen/to_folder")
+  file_details.make_symlink("a/file", "gen/to_file")
+  file_details.make_symlink("../outside", "gen/to_outside")
+  file_details.make_symlink("missing", "gen/to_nothing")
+  file_details.make_pipe("gen/pipe", 0o644)
+  file_details.make_hard_link("gen/a/file", "gen/same")
+  expect list_files("gen") == Listing { files: ["a/file", "same"], problems: [] }
+}
+
+test "a killed save's file is passed over, but not a name that's only like it" {
+  leftover = ".a.af63dc4c8601ec8c.saving~"
+  create_files([leftover, "sub/{leftover}", "x/{leftover}/a", ".a.saving~", ".partial-tree-of-a"])
+  expect list_files("gen").files == [".a.saving~", ".partial-tree-of-a", "x/{leftover}/a"]
+}
+
+test "a folder that can't be listed is a problem, and the rest is still listed" {
+  create_files(["a/closed/file", "a/open"])
+  file_details.chmod("gen/a/closed", each(0o000, 0o300, 0o600))
+  closed = Problem { name: "a/closed", reason: "access is denied" }
+  expect list_files("gen") == Listing { files: ["a/open"], problems: [closed] }
+}
