@@ -22,6 +22,11 @@ pub fn list_files(folder: Path) -> Listing {
   Listing { files, problems }
 }
 
+// Returns the folder that holds `name`, which is "" for the top one.
+pub fn parent_of(name: Str) -> Str {
+  if name.has('/') { name.cut_last('/').0 } else { "" }
+}
+
 // `is_unfinished` also knows names that this command never makes, and those are the user's files.
 fn is_left_by_a_save(name: Str) -> Bool {
   (before, after) = name.cut_last('/')

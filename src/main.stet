@@ -1,6 +1,8 @@
 // stamp [--dry-run] --version VERSION --date DATE --commit COMMIT FOLDER FILE
+// stamp [--dry-run] --version VERSION --date DATE --commit COMMIT --all FOLDER
 //
-// Fills in the placeholders of one generated file, and prints what it changed.
+// Fills in the placeholders of one generated file, or of a whole folder, and prints what it
+// changed.
 import cli
 import file_changes
 import file_details
@@ -15,6 +17,7 @@ import ./problem { Problem, report_error }
 import ./report
 import ./scanner
 import ./stamping { Values }
+import ./whole_folder
 
 // The command has only one way to change a file.
 claim never uses files except [
@@ -85,11 +88,12 @@ type Value = Text
 // Fills in a generated file's [@VERSION__@], [@DATE__@] and [@COMMIT__@] placeholders.
 data Options {
   folder: cli.File,  // the generated output folder, which is all that the scanner may read
-  file: Text,        // the file to stamp, relative to FOLDER
+  file: Text?,       // the file to stamp, relative to FOLDER
   version: Value,    // the release's version
   date: time.Date,   // the build date, as in 2027-01-07
   commit: Value,     // the commit that was built
   dry_run: Bool,     // print the report, but don't write the file
+  all: Bool,         // stamp every file below FOLDER, or none if any has a problem
 }
 
 Options is cli.Cli {
@@ -98,6 +102,12 @@ Options is cli.Cli {
   version as "--version VERSION",
   date as "--date DATE",
   commit as "--commit COMMIT"
+}
+
+// As a `where` on Options, this would widen the scanner's grant from FOLDER to every argument.
+fn Options.mistake(self) -> LogLine? {
+  if @all != (@file is none) { return "give either FILE or --all" }
+  none
 }
 
 // What the user asked to have in a placeholder. It shares no code with the command.
@@ -158,9 +168,10 @@ fn main() -> u8 {
   // The report depends on the file's name, the ranges and the values, and not on --dry-run.
   claim if result == 0 {
     has_no_options() or any cli.read<Options>(_, _, _, _, _) returned options {
-      last scanner.find_stamps returned layout
+      options.file is some(name)
+        and last scanner.find_stamps returned layout
         and io.printed()
-          == report.of_stamps(options.file, layout.ranges, Values {
+          == report.of_stamps(name, layout.ranges, Values {
             version: options.version,
             date: "{options.date}",
             commit: options.commit,
@@ -169,8 +180,10 @@ fn main() -> u8 {
   }
 
   options = cli.read<Options>("stamp") catch e { return cli.report(e) }
-  name = options.file
+  if options.mistake() is some(mistake) { return io.report(2, "stamp: {mistake} (see --help)") }
+
   values = Values { version: options.version, date: "{options.date}", commit: options.commit }
+  name = options.file else return run_on_folder(options.folder.path(), values, options.dry_run)
   changes = stamp_file(options.folder.path(), name, values, options.dry_run) catch failure {
     return match failure {
       stamping.TooLong(e) => Problem.too_long(name, e.range, values).log()
@@ -178,15 +191,42 @@ fn main() -> u8 {
       Unreachable(_) =>
         report_error(2, name, "it's outside {options.folder.text()}, or access is denied")
       checks.Loss(loss) => report_error(2, name, loss.message)
-      io.Error(e) => io.report(2, "stamp: {system.unquoted_line(e.unquoted())}")
+      io.Error(e) => report_io_error(e)
     }
   }
 
+  report_success(name, changes, options.dry_run)
+}
+
+fn run_on_folder(folder: Path, values: Values, is_dry_run: Bool) -> u8 {
+  outcome = whole_folder.stamp_folder(folder, values, is_dry_run) catch e {
+    return report_io_error(e)
+  }
+
+  name = folder.display()
+  if outcome.problems.is_empty() { return report_success(name, outcome.report, is_dry_run) }
+
+  if not outcome.report.is_empty() {
+    io.write_stdout(outcome.report) catch e {
+      _ = report_error(2, name, "the report of the files that were saved was lost: {e}")
+    }
+  }
+
+  var exit_code: u8 = 1
+  for problem in outcome.problems { exit_code = max(exit_code, problem.log()) }
+  exit_code
+}
+
+fn report_io_error(error: io.Error) -> u8 {
+  io.report(2, "stamp: {system.unquoted_line(error.unquoted())}")
+}
+
+fn report_success(name: Str, changes: Str, is_dry_run: Bool) -> u8 {
   io.write_stdout(changes) catch e {
     return report_error(3, name, "the run succeeded, but its report was lost: {e}")
   }
 
   // This goes to standard error, so that the report itself is the same as a real run's.
-  if options.dry_run { Log.line("stamp: dry run, so nothing was written") }
+  if is_dry_run { Log.line("stamp: dry run, so nothing was written") }
   0
 }

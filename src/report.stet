@@ -14,10 +14,16 @@ pub fn of_stamps(name: Str, ranges: [Range], values: Values) -> Text {
     lines.add("{file}: {range.kind} {place}: {values.for_kind(range.kind)}\n")
   }
 
-  // Scripts may read the count, so it has no commas, as it would from `with_noun`.
-  noun = if ranges.size == 1 { "stamp" } else { "stamps" }
-  lines + "{file}: {ranges.size} {noun}\n"
+  lines + "{file}: {counted(ranges.size, "stamp")}\n"
 }
+
+// The last line of a whole folder's report.
+pub fn total(stamp_count: Int, stamped_files: Int, scanned_files: Int) -> Text {
+  "total: {counted(stamp_count, "stamp")} in {stamped_files} of {counted(scanned_files, "file")}\n"
+}
+
+// Scripts may read a count, so it has no commas, as it would from `with_noun`.
+fn counted(count: Int, noun: Str) -> Text { "{count} {noun}{if count == 1 { "" } else { "s" }}" }
 
 pub fn too_long(range: Range, values: Values) -> Text {
   size = values.for_kind(range.kind).size

@@ -34,8 +34,12 @@ fn is_inside(range: Range, size: Size) -> Bool {
   0 <= range.start <= size and 0 < range.length <= size - range.start
 }
 
-// The ranges of a file of `size` bytes. Only `find_stamps` makes one.
-pub type Layout { pub readonly size: Size, pub readonly ranges: List<Range> }
+// The ranges of the file that has this size and digest. Only `find_stamps` makes one.
+pub type Layout {
+  pub readonly size: Size,
+  pub readonly digest: Digest,
+  pub readonly ranges: List<Range>,
+}
   // Every range lies wholly inside the file.
   claim every range in @ranges {
     0 <= range.start and 0 < range.length and range.start + range.length <= @size
@@ -46,6 +50,10 @@ pub type Layout { pub readonly size: Size, pub readonly ranges: List<Range> }
       @ranges[earlier].start + @ranges[earlier].length <= @ranges[later].start
     }
   }
+
+pub fn Layout.is_for(self, contents: [u8]) -> Bool {
+  contents.size == @size and sha256.sha256(contents) == @digest
+}
 
 pub type ScanError = bad_range | failed(Text)
 
@@ -62,7 +70,11 @@ pub fn find_stamps(folder: grants.Readable, name: Str, contents: [u8]) -> Layout
   digest = sha256.sha256(contents)
 
   // An answer that breaks a guarded claim is a panic. Isolating the call makes it a refusal.
-  tasks.isolated(() => Layout { size, ranges: Scanner.scan(folder, name, size, digest) }) catch e {
+  tasks.isolated(() => Layout {
+    size,
+    digest,
+    ranges: Scanner.scan(folder, name, size, digest),
+  }) catch e {
     fail match e {
       glue.LibraryError(error) => ScanError.failed(error.message)
       tasks.StopReport(_) if broke_guarded_claim() => ScanError.bad_range

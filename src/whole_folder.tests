@@ -1,0 +1,141 @@
+// These tests run the real main with --all, on a simulated machine. The real Python can't see that
+// machine's disk, so a stand-in scans it. test/whole_folder.py uses the real one.
+import glue
+import grants
+import sha256
+import sim
+import server/scenarios { CommandResult, read_file, run_command, start_command, write_file }
+import ./main
+import ./scanner { Digest, Kind, Range, Scanner }
+
+type DiskScanner {}
+
+DiskScanner is Scanner {
+  fn scan(self, _folder: grants.Readable, name: Str, size: Size, digest: Digest) -> List<Range>
+      fails glue.LibraryError {
+    found = io.open(path_of("gen", name)).read_exact(0, size) catch e {
+      fail glue.LibraryError { message: "{e}" }
+    }
+
+    contents = found else fail glue.LibraryError { message: "the file changed" }
+    if sha256.sha256(contents) != digest { fail glue.LibraryError { message: "the file changed" } }
+
+    var ranges = List<Range>()
+    for start in 0..size {
+      for kind in Kind.all {
+        rest = contents[start..].strip_prefix("[@{kind.name.upper_ascii()}") else continue
+        if rest[rest.skip(0, "_")..].strip_prefix("@]") is some(after) {
+          ranges.push(Range { start, length: size - start - after.size, kind })
+        }
+      }
+    }
+
+    ranges
+  }
+}
+
+with Scanner = DiskScanner {}
+
+const stamp_all = "--all --version 1.4.0 --date 2027-01-07 --commit 9fceb02d0ae5 gen"
+const dry_run_note = "stamp: dry run, so nothing was written\n"
+
+// Each file's name in gen/, and its text.
+type Files = List<(Text, Text)>
+
+fn with_files(files: Files, scene: fn()) {
+  scenarios.run(main.main, autostart: false, scene: () => {
+    io.make_folders("gen")
+    write_files(files)
+    scene()
+  })
+}
+
+fn write_files(files: Files) {
+  for (name, text) in files { write_file("gen/{name}", text) }
+}
+
+fn are_on_disk(files: Files) -> Bool {
+  files.all(((name, text)) => read_file("gen/{name}") == text)
+}
+
+const release: Files = [
+  ("a/b.txt", "built [@DATE__@]\n"),
+  ("a.txt", "app [@VERSION@] from [@COMMIT__@]\n"),
+  ("a0.txt", "[@VERSION___@]"),
+  ("Z.h", "é [@COMMIT____@]\n"),
+  (".meta/deep/id", "[@VERSION@]\n"),
+  ("LICENSE", "no stamps here\n"),
+  ("empty", ""),
+]
+
+const stamped_release: Files = [
+  ("a/b.txt", "built 2027-01-07\n"),
+  ("a.txt", "app 1.4.0       from 9fceb02d0ae5\n"),
+  ("a0.txt", "1.4.0         "),
+  ("Z.h", "é 9fceb02d0ae5  \n"),
+  (".meta/deep/id", "1.4.0      \n"),
+  ("LICENSE", "no stamps here\n"),
+  ("empty", ""),
+]
+
+const release_report = """
+  .meta/deep/id: version at byte 0, length 11: 1.4.0
+  .meta/deep/id: 1 stamp
+  Z.h: commit at byte 3, length 14: 9fceb02d0ae5
+  Z.h: 1 stamp
+  a.txt: version at byte 4, length 11: 1.4.0
+  a.txt: commit at byte 21, length 12: 9fceb02d0ae5
+  a.txt: 2 stamps
+  a/b.txt: date at byte 6, length 10: 2027-01-07
+  a/b.txt: 1 stamp
+  a0.txt: version at byte 0, length 14: 1.4.0
+  a0.txt: 1 stamp
+  total: 6 stamps in 5 of 7 files
+
+  """
+
+test "a folder is stamped, after a dry run that shows the same report" with scenarios {
+  with_files(release, () => {
+    expect run_command("--dry-run {stamp_all}")
+      == CommandResult { stdout: release_report, stderr: dry_run_note }
+    expect are_on_disk(release)
+    expect run_command(stamp_all) == CommandResult { stdout: release_report }
+    expect are_on_disk(stamped_release)
+    expect run_command(stamp_all) == CommandResult { stdout: "total: 0 stamps in 0 of 7 files\n" }
+  })
+}
+
+test "a folder with no files isn't an error" with scenarios {
+  with_files([], () => {
+    expect run_command(stamp_all) == CommandResult { stdout: "total: 0 stamps in 0 of 0 files\n" }
+  })
+}
+
+test "it takes either FILE or --all" with scenarios {
+  with_files(release, () => {
+    expect run_command(each("{stamp_all} a.txt", stamp_all.replace("--all ", "")))
+      == CommandResult { exit_code: 2, stderr: "stamp: give either FILE or --all (see --help)\n" }
+    expect are_on_disk(release)
+  })
+}
+
+const short_date = "refused: the date has 10 bytes, but its placeholder at byte 0 has 8"
+
+test "every refusal is named, and then nothing is written" with scenarios {
+  files = release + [("z/last", "[@DATE@]"), ("b", "[@DATE@]")]
+  with_files(files, () => {
+    stderr = "stamp: b: {short_date}\nstamp: z/last: {short_date}\n"
+    expect run_command("{stamp_all}{each("", " --dry-run")}")
+      == CommandResult { exit_code: 1, stderr }
+    expect are_on_disk(files)
+  })
+}
+
+test "a lost report has its own exit code, and every file is still stamped" with scenarios {
+  with_files(release, () => {
+    process = start_command(stamp_all)
+    process.close_output()
+    expect process.wait_for_exit(1m) == 3
+    expect are_on_disk(stamped_release)
+  })
+}
