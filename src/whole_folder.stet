@@ -2,6 +2,7 @@
 import file_changes
 import io
 import system
+import unix { FileInfo }
 import ./checks
 import ./listing
 import ./problem { Problem }
@@ -59,19 +60,41 @@ fn fail_unless_regular(folder: Path, name: Str) {
 type Verdict = passed(Layout) | failed(List<Problem>)
 
 fn check(folder: Path, name: Str, values: Values) -> Verdict {
-  {
-    fail_unless_regular(folder, name)
-    Verdict.passed(checks.check_file(folder, name, path_of(folder, name), values).layout)
-  } catch failure {
-    :failed([
-      match failure {
-        stamping.TooLong(e) => Problem.too_long(name, e.range, values)
-        scanner.ScanError(e) => Problem.of_scan(name, e)
-        checks.Loss(loss) => Problem { name, reason: loss.message }
-        io.Error(e) => Problem.of_io(name, e)
-      },
-    ])
+  layout = check_alone(folder, name, values) catch failure {
+    // The first two are failures of a file that has placeholders, so it has to be writable too.
+    return :failed(match failure {
+      stamping.TooLong(e) =>
+        [Problem.too_long(name, e.range, values)] + write_problems(folder, name)
+      checks.Loss(loss) => [Problem { name, reason: loss.message }] + write_problems(folder, name)
+      scanner.ScanError(e) => [Problem.of_scan(name, e)]
+      io.Error(e) => [Problem.of_io(name, e)]
+    })
   }
+
+  if layout.ranges.is_empty() { return :passed(layout) }
+  problems = write_problems(folder, name)
+  if problems.is_empty() { :passed(layout) } else { :failed(problems) }
+}
+
+fn check_alone(folder: Path, name: Str, values: Values) -> Layout {
+  fail_unless_regular(folder, name)
+  checks.check_file(folder, name, path_of(folder, name), values).layout
+}
+
+// A run on one file leaves this to its save. Where the system can't be asked, so does this one.
+fn write_problems(folder: Path, name: Str) -> List<Problem> {
+  var problems = List<Problem>()
+  if FileInfo.check_access(path_of(folder, name), :write) is :failed(reason) {
+    problems.push(Problem { name, reason: "it can't be written: {reason}" })
+  }
+
+  parent = listing.parent_of(name)
+  parent_path = if parent == "" { folder } else { path_of(folder, parent) }
+  if FileInfo.check_access(parent_path, :write) is :failed(reason) {
+    problems.push(Problem { name, reason: "its folder can't be written: {reason}" })
+  }
+
+  problems
 }
 
 // An interrupted run may have stamped a file without making that last through a power cut.

@@ -1,5 +1,6 @@
 // These tests run the real main with --all, on a simulated machine. The real Python can't see that
 // machine's disk, so a stand-in scans it. test/whole_folder.py uses the real one.
+import file_details
 import glue
 import grants
 import sha256
@@ -128,6 +129,74 @@ test "every refusal is named, and then nothing is written" with scenarios {
     expect run_command("{stamp_all}{each("", " --dry-run")}")
       == CommandResult { exit_code: 1, stderr }
     expect are_on_disk(files)
+  })
+}
+
+test "problems of every kind are named in the report's order" with scenarios {
+  files: Files = [
+    ("a.txt", "[@DATE@]"),
+    ("a/hidden", "[@VERSION@]"),
+    ("good", "[@VERSION@]"),
+    ("locked/file", "[@VERSION@]"),
+    ("open", "[@VERSION@]"),
+    ("private", "plain"),
+    ("read_only", "[@VERSION@]"),
+    ("setuid", "[@VERSION@]"),
+    ("z", "[@DATE@]"),
+  ]
+  with_files(files, () => {
+    _writer = io.open_to_write("gen/open")
+    file_details.chmod("gen/a", 0o000)
+    file_details.chmod("gen/locked", 0o555)
+    file_details.chmod("gen/private", 0o200)
+    file_details.chmod("gen/read_only", 0o444)
+    file_details.chmod("gen/setuid", 0o4755)
+    stderr = """
+      stamp: a: access is denied
+      stamp: a.txt: {short_date}
+      stamp: locked/file: its folder can't be written: access is denied
+      stamp: open: a program still has it open for writing
+      stamp: private: access is denied
+      stamp: read_only: it can't be written: access is denied
+      stamp: setuid: saving it would drop its setuid, setgid or sticky bit
+      stamp: z: {short_date}
+
+      """
+    expect run_command("{stamp_all}{each("", " --dry-run")}")
+      == CommandResult { exit_code: 2, stderr }
+    expect are_on_disk(files)
+  })
+}
+
+test "a refused file that can't be written has all its problems named at once" with scenarios {
+  with_files([("file", "[@DATE@]")], () => {
+    file_details.chmod("gen/file", 0o444)
+    file_details.chmod("gen", 0o555)
+    stderr = """
+      stamp: file: {short_date}
+      stamp: file: it can't be written: access is denied
+      stamp: file: its folder can't be written: access is denied
+
+      """
+    expect run_command(stamp_all) == CommandResult { exit_code: 2, stderr }
+  })
+}
+
+test "a file with no placeholders needn't be writable, and nor need its folder" with scenarios {
+  with_files([("open/file", "[@VERSION@]"), ("plain", "x")], () => {
+    file_details.chmod("gen/plain", 0o4444)
+    file_details.chmod("gen", 0o555)
+    expect run_command(stamp_all).exit_code == 0
+    expect are_on_disk([("open/file", "1.4.0      "), ("plain", "x")])
+  })
+}
+
+test "a FOLDER that can't be listed is an error" with scenarios {
+  with_files(release, () => {
+    file_details.chmod("gen", 0o300)
+    expect run_command(stamp_all)
+      == CommandResult { exit_code: 2, stderr: "stamp: gen: access is denied\n" }
+    expect are_on_disk(release)
   })
 }
 
