@@ -45,3 +45,59 @@ test "a folder that can't be listed is a problem, and the rest is still listed" 
   closed = Problem { name: "a/closed", reason: "access is denied" }
   expect list_files("gen") == Listing { files: ["a/open"], problems: [closed] }
 }
+
+test "a skip leaves out a file or a folder, and matches whole names" {
+  create_files(["doc/a", "doc/more/b", "doc.txt", "docs/doc", "x/doc", "x/y"])
+  folder = each("doc", "./doc", "doc/", "./doc/", "././doc//")
+  file = each("x/y", "./x/y/", "x/./y", "x//y")
+  expect list_files("gen", [folder, file])
+    == Listing { files: ["doc.txt", "docs/doc", "x/doc"], problems: [] }
+}
+
+test "skips may overlap, in any order" {
+  create_files(["doc/a", "doc/more/b", "kept"])
+  paths = ["doc", "doc/more", "doc/more/b"]
+  expect list_files("gen", [paths[each(0..3)], "doc", paths[each(0..3)]])
+    == Listing { files: ["kept"], problems: [] }
+}
+
+test "a skipped folder isn't listed, so it needn't be readable" {
+  create_files(["closed/file", "kept"])
+  file_details.chmod("gen/closed", 0o000)
+  expect list_files("gen", ["closed"]) == Listing { files: ["kept"], problems: [] }
+}
+
+test "a skip that could be a typo is a mistake, even inside another skip" {
+  create_files(["doc/a", "kept"])
+  file_details.make_symlink("doc", "gen/link")
+  file_details.make_symlink("missing", "gen/doc/link")
+  (path, reason) = each(
+    ("/doc", "it has to be relative to FOLDER"),
+    ("/here/gen/doc", "it has to be relative to FOLDER"),
+    ("../gen/doc", "it can't have a .. part"),
+    ("doc/../kept", "it can't have a .. part"),
+    ("doc/..", "it can't have a .. part"),
+    ("", "it names nothing below FOLDER"),
+    (".", "it names nothing below FOLDER"),
+    ("./", "it names nothing below FOLDER"),
+    ("do", "it names nothing below FOLDER"),
+    ("d*", "it names nothing below FOLDER"),
+    ("gen/doc", "it names nothing below FOLDER"),
+    ("doc/b", "it names nothing below FOLDER"),
+    ("kept/a", "it names nothing below FOLDER"),
+    ("link", "it's a link"),
+    ("link/", "it's a link"),
+    ("doc/link", "it's a link"),
+    ("link/a", "it goes through a link"),
+  )
+  mistake = Problem { name: "--skip {path}", reason }
+  expect list_files("gen", ["doc", path]) == Listing { files: [], problems: [mistake] }
+}
+
+test "a skip in the wrong case is a mistake, even on a disk that ignores case" {
+  Fs.ignores_case = true
+  create_files(["doc/a"])
+  path = each("DOC", "DOC/a", "doc/A")
+  mistake = Problem { name: "--skip {path}", reason: "it names nothing below FOLDER" }
+  expect list_files("gen", [path]) == Listing { files: [], problems: [mistake] }
+}

@@ -1,5 +1,5 @@
 // stamp [--dry-run] --version VERSION --date DATE --commit COMMIT FOLDER FILE
-// stamp [--dry-run] --version VERSION --date DATE --commit COMMIT --all FOLDER
+// stamp [--dry-run] --version VERSION --date DATE --commit COMMIT --all [--skip PATH]... FOLDER
 //
 // Fills in the placeholders of one generated file, or of a whole folder, and prints what it
 // changed.
@@ -94,6 +94,7 @@ data Options {
   commit: Value,     // the commit that was built
   dry_run: Bool,     // print the report, but don't write the file
   all: Bool,         // stamp every file below FOLDER, or none if any has a problem
+  skip: List<Text>,  // with --all, leave out this file or folder, relative to FOLDER
 }
 
 Options is cli.Cli {
@@ -101,12 +102,14 @@ Options is cli.Cli {
   file as "FILE",
   version as "--version VERSION",
   date as "--date DATE",
-  commit as "--commit COMMIT"
+  commit as "--commit COMMIT",
+  skip as "--skip PATH"
 }
 
 // As a `where` on Options, this would widen the scanner's grant from FOLDER to every argument.
 fn Options.mistake(self) -> LogLine? {
   if @all != (@file is none) { return "give either FILE or --all" }
+  if not @all and not @skip.is_empty() { return "--skip needs --all" }
   none
 }
 
@@ -183,7 +186,9 @@ fn main() -> u8 {
   if options.mistake() is some(mistake) { return io.report(2, "stamp: {mistake} (see --help)") }
 
   values = Values { version: options.version, date: "{options.date}", commit: options.commit }
-  name = options.file else return run_on_folder(options.folder.path(), values, options.dry_run)
+  name = options.file
+    else return run_on_folder(options.folder.path(), options.skip, values, options.dry_run)
+
   changes = stamp_file(options.folder.path(), name, values, options.dry_run) catch failure {
     return match failure {
       stamping.TooLong(e) => Problem.too_long(name, e.range, values).log()
@@ -198,8 +203,8 @@ fn main() -> u8 {
   report_success(name, changes, options.dry_run)
 }
 
-fn run_on_folder(folder: Path, values: Values, is_dry_run: Bool) -> u8 {
-  outcome = whole_folder.stamp_folder(folder, values, is_dry_run) catch e {
+fn run_on_folder(folder: Path, skip_paths: [Text], values: Values, is_dry_run: Bool) -> u8 {
+  outcome = whole_folder.stamp_folder(folder, skip_paths, values, is_dry_run) catch e {
     return report_io_error(e)
   }
 

@@ -17,8 +17,8 @@ pub data Outcome { report: Text = "", problems: List<Problem> = [] }
 // doesn't grow with the folder's size.
 data Pending { name: Text, layout: Layout }
 
-pub fn stamp_folder(folder: Path, values: Values, is_dry_run: Bool) -> Outcome {
-  found = listing.list_files(folder)
+pub fn stamp_folder(folder: Path, skip_paths: [Text], values: Values, is_dry_run: Bool) -> Outcome {
+  found = listing.list_files(folder, skip_paths)
   var pending = List<Pending>(), problems = copy found.problems
   for name in found.files {
     match check(folder, name, values) {

@@ -200,6 +200,64 @@ test "a FOLDER that can't be listed is an error" with scenarios {
   })
 }
 
+test "skipping the files that quote a placeholder lets the rest be stamped" with scenarios {
+  kept: Files = [
+    ("doc/guide.md", "Write [@DATE@] for the date.\n"),
+    ("doc/more/faq.md", "[@VERSION@]\n"),
+    ("plain.txt", "x\n"),
+    ("zlib.h", "[@COMMIT@]\n"),
+  ]
+  files = kept + [("app.txt", "v[@VERSION@]\n"), ("docs/index.html", "<p>[@DATE__@]</p>\n")]
+  with_files(files, () => {
+    stderr = """
+      stamp: doc/guide.md: refused: the date has 10 bytes, but its placeholder at byte 6 has 8
+      stamp: zlib.h: refused: the commit has 12 bytes, but its placeholder at byte 0 has 10
+
+      """
+    expect run_command(stamp_all) == CommandResult { exit_code: 1, stderr }
+    expect are_on_disk(files)
+
+    stdout = """
+      app.txt: version at byte 1, length 11: 1.4.0
+      app.txt: 1 stamp
+      docs/index.html: date at byte 3, length 10: 2027-01-07
+      docs/index.html: 1 stamp
+      total: 2 stamps in 2 of 3 files
+
+      """
+    expect run_command("--skip ./doc/ --skip zlib.h --skip doc/more {stamp_all}")
+      == CommandResult { stdout }
+    expect are_on_disk(kept)
+    expect are_on_disk([("app.txt", "v1.4.0      \n"), ("docs/index.html", "<p>2027-01-07</p>\n")])
+  })
+}
+
+test "a mistyped skip stamps nothing" with scenarios {
+  files: Files = [("app.txt", "[@VERSION@]\n"), ("vendor/lib.js", "[@VERSION@]\n")]
+  with_files(files, () => {
+    stderr = "stamp: --skip vendr: it names nothing below FOLDER\n"
+    expect run_command("--skip vendr {stamp_all}") == CommandResult { exit_code: 2, stderr }
+    expect are_on_disk(files)
+
+    stdout = """
+      app.txt: version at byte 0, length 11: 1.4.0
+      app.txt: 1 stamp
+      total: 1 stamp in 1 of 1 file
+
+      """
+    expect run_command("--skip vendor {stamp_all}") == CommandResult { stdout }
+    expect are_on_disk([("app.txt", "1.4.0      \n"), ("vendor/lib.js", "[@VERSION@]\n")])
+  })
+}
+
+test "--skip needs --all" with scenarios {
+  with_files(release, () => {
+    expect run_command("{stamp_all.replace("--all", "--skip Z.h")} a.txt")
+      == CommandResult { exit_code: 2, stderr: "stamp: --skip needs --all (see --help)\n" }
+    expect are_on_disk(release)
+  })
+}
+
 test "a lost report has its own exit code, and every file is still stamped" with scenarios {
   with_files(release, () => {
     process = start_command(stamp_all)
