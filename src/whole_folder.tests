@@ -266,3 +266,209 @@ test "a lost report has its own exit code, and every file is still stamped" with
     expect are_on_disk(stamped_release)
   })
 }
+
+const placeholder: Text = "[@VERSION@]"
+const stamp: Text = "1.4.0      "
+const stamp_most = "--skip keep --all --version 1.4.0 --date 2027-01-07 --commit 9fceb02d0ae5 gen"
+
+// Three files to stamp, in this order, and two just like them that no run may change.
+const to_stamp: Files = [("a/file", placeholder), ("b/file", placeholder), ("c/file", placeholder)]
+const to_keep: Files = [("keep/file", placeholder), ("../outside/file", placeholder)]
+
+fn lines_of(name: Str) -> Text {
+  "{name}: version at byte 0, length 11: 1.4.0\n{name}: 1 stamp\n"
+}
+
+// What someone else may do to b/file during a run, and what the run says if that follows its check.
+table Meddling           | reason: Str {
+  rewrite                | "it has changed since it was read"
+  remove                 | "no such file or folder"
+  set_setuid             | "saving it would drop its setuid, setgid or sticky bit"
+  swap_for_pipe          | "it has changed since it was read"
+  swap_for_link          | "it has changed since it was read"
+  link_folder_to_skipped | "it's a symbolic link, which isn't followed"
+  link_folder_to_outside | "it's a symbolic link, which isn't followed"
+}
+
+fn Meddling.apply(self) {
+  match self {
+    :rewrite => write_file("gen/b/file", "other bytes")
+    :remove => io.remove("gen/b/file")
+    :set_setuid => file_details.chmod("gen/b/file", 0o4755)
+    :swap_for_pipe => {
+      io.remove("gen/b/file")
+      file_details.make_pipe("gen/b/file", 0o644)
+    }
+    :swap_for_link => {
+      io.remove("gen/b/file")
+      file_details.make_symlink("../keep/file", "gen/b/file")
+    }
+    :link_folder_to_skipped => {
+      io.remove_tree("gen/b")
+      file_details.make_symlink("keep", "gen/b")
+    }
+    :link_folder_to_outside => {
+      io.remove_tree("gen/b")
+      file_details.make_symlink("../outside", "gen/b")
+    }
+  }
+}
+
+// Starts afresh, and calls `f` just before one of a run's file operations. Returns none if the run
+// didn't have that many.
+fn run_with_pause(operation: Int, f: concurrent fn()) -> CommandResult? {
+  io.remove_tree("gen")
+  write_files(to_stamp + to_keep)
+  (run, paused) =
+    sim.pause_at_file_operation(operation, 1m, () => run_command(stamp_most), _ => f())
+  if paused is none { none } else { run }
+}
+
+fn is_stamped(name: Str) -> Bool { read_file("gen/{name}") == stamp }
+
+// Calls `f` as soon as a run has saved a/file.
+fn run_with_pause_after_first_save(f: concurrent fn()) -> CommandResult {
+  var operation = 1
+  loop {
+    run = run_with_pause(operation, () => if is_stamped("a/file") {
+      write_file("was_paused", "")
+      f()
+    })
+
+    if read_file("was_paused") is not none { return run else panic("it was paused") }
+    expect run is not none
+    operation += 1
+  }
+}
+
+test "a file that's no longer what was checked stops the run there" with scenarios {
+  with_files([], () => {
+    meddling = each(Meddling.all)
+    stderr = "stamp: b/file: {meddling.reason}\n"
+    expect run_with_pause_after_first_save(() => meddling.apply())
+      == CommandResult { exit_code: 2, stdout: lines_of("a/file"), stderr }
+    expect are_on_disk(to_keep + [("a/file", stamp), ("c/file", placeholder)])
+  })
+}
+
+test "a save that fails stops the run there, and running it again finishes the job" with scenarios {
+  with_files([], () => {
+    stderr = "stamp: b/file: access is denied\n"
+    expect run_with_pause_after_first_save(() => file_details.chmod("gen/b", 0o555))
+      == CommandResult { exit_code: 2, stdout: lines_of("a/file"), stderr }
+    expect are_on_disk([("a/file", stamp), ("b/file", placeholder), ("c/file", placeholder)])
+
+    file_details.chmod("gen/b", 0o755)
+    stdout = lines_of("b/file") + lines_of("c/file") + "total: 2 stamps in 2 of 3 files\n"
+    expect run_command(stamp_most) == CommandResult { stdout }
+    expect to_stamp.all(((name, _)) => is_stamped(name))
+  })
+}
+
+test "a failed save is exit code 2, even if the report is lost too" with scenarios {
+  with_files([("a", placeholder), ("b", placeholder.repeat(1000))], () => {
+    scenarios.main_host().edit_disk(disk => { disk.free_bytes = 5000 })
+    process = start_command(stamp_all)
+    process.close_output()
+    expect process.wait_for_exit(1m) == 2
+    expect are_on_disk([("a", stamp), ("b", placeholder.repeat(1000))])
+  })
+}
+
+fn outcome_of_meddling(run: CommandResult) -> Str {
+  names_it = run.stderr != "" and run.stderr.lines().all(line => line.starts_with("stamp: b"))
+  stamped = ["a/file", "c/file"].filter(name => is_stamped(name))
+  match run.exit_code {
+    _ if not are_on_disk(to_keep) => "wrong file"
+    0 if stamped.size == 2 => "finished"
+    2 if names_it and stamped.is_empty() and run.stdout == "" => "nothing written"
+    2 if names_it and stamped == ["a/file"] and run.stdout == lines_of("a/file") => "stopped there"
+    else => "something else"
+  }
+}
+
+test "whenever someone meddles, a run finishes, writes nothing or stops there" with scenarios {
+  with_files([], () => {
+    meddling = each(Meddling.all)
+    var outcomes = Set<Text>(), operation = 1
+    while run_with_pause(operation, () => meddling.apply()) is some(run) {
+      outcomes.add(outcome_of_meddling(run))
+      operation += 1
+    }
+
+    expect outcomes.keys().sorted() == match meddling {
+      :rewrite => ["finished", "stopped there"]
+      // A save follows a link to a folder that appears during that save, within FOLDER.
+      :link_folder_to_skipped => ["finished", "nothing written", "stopped there", "wrong file"]
+      else => ["finished", "nothing written", "stopped there"]
+    }
+  })
+}
+
+test "two runs at once leave each file as one of them reported it" with scenarios {
+  with_files([], () => {
+    other_run = each(stamp_most, "{stamp_most.replace("--skip keep --all ", "")} b/file")
+    var operation = 1
+    while run_with_pause(operation, () => {
+      write_file("other_report", run_command(other_run.replace("1.4.0", "2.0.0")).stdout)
+    }) is some(run) {
+      reports = run.stdout + (read_file("other_report") else panic("it ran"))
+      for (name, _) in to_stamp {
+        lines = reports.lines().filter(line => line.starts_with("{name}: version"))
+        text = read_file("gen/{name}") else panic("the file is gone")
+        if text == placeholder {
+          expect lines.is_empty() and run.exit_code == 2
+        } else {
+          expect lines == ["{name}: version at byte 0, length 11: {text.trim()}"]
+        }
+      }
+
+      expect are_on_disk(to_keep)
+      operation += 1
+    }
+  })
+}
+
+test "whatever fails, each file is whole, and running it again finishes the job for good"
+    with scenarios {
+  with_files(to_stamp + to_keep + [("plain", "x")], () => {
+    io.sync_tree(".")
+    simulate(() => {
+      run = run_command(stamp_most)
+      for (name, _) in to_stamp {
+        if run.exit_code == 0 or run.stdout.contains(lines_of(name)) { expect is_stamped(name) }
+      }
+    })
+
+    // The files that were saved come before the rest.
+    saved = to_stamp.count(((name, _)) => is_stamped(name))
+    expect are_on_disk(to_stamp[..saved].map(((name, _)) => (name, stamp)) + to_stamp[saved..])
+
+    again = run_command(stamp_most)
+    expect again.exit_code == 0 and again.stdout.ends_with(" in {3 - saved} of 4 files\n")
+    scenarios.main_host().edit_disk(disk => disk.restart(0))
+    expect are_on_disk(to_stamp.map(((name, _)) => (name, stamp)) + to_keep)
+  })
+}
+
+test "a scan that fails or has a bad range doesn't hide the next file's problem" with scenarios {
+  sim.allow_panics(1)
+  Scanner.scan.answer_next([Range { start: 1, length: 11, kind: :version }])
+  is_broken = each(false, true)
+  if is_broken {
+    Scanner.scan.answer_next(glue.LibraryError { message: "MemoryError" })
+  }
+
+  files = to_stamp + [("d", "[@DATE@]")]
+  with_files(files, () => {
+    stderr = [
+      "stamp: a/file: refused: the scanner's ranges overlap, overrun the file or are out of order\n",
+      if is_broken { "stamp: b/file: the scan failed: MemoryError\n" } else { "" },
+      "stamp: d: {short_date}\n",
+    ].join("")
+    run = run_command(stamp_all)
+    expect run.exit_code == if is_broken { 2 } else { 1 }
+    expect run.stdout == "" and run.stderr.ends_with(stderr)
+    expect are_on_disk(files)
+  })
+}
