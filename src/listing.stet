@@ -11,6 +11,10 @@ pub data Listing { files: List<Text>, problems: List<Problem> }
 // A subfolder that can't be listed is a problem. If `folder` itself can't, this fails. If any of
 // `skip_paths` is a mistake, those are the only problems, and there are no files.
 pub fn list_files(folder: Path, skip_paths: [Text] = []) -> Listing {
+  claim if succeeds {
+    every name in result.files { not skips.covers(skip_paths, name) }
+  }
+
   skipped = skip_paths.map(path => skips.name_of(path))
   var problems = List<Problem>()
   entries = io.walk(

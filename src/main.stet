@@ -16,6 +16,7 @@ import ./checks { Checked }
 import ./problem { Problem, report_error }
 import ./report
 import ./scanner
+import ./skips
 import ./stamping { Values }
 import ./whole_folder
 
@@ -26,31 +27,39 @@ claim never uses files except [
   file_changes.Snapshot.replace_if_unchanged,
 ]
 
-// It saves only over the file that it read, and only after the scanner's ranges passed their check.
-// Those ranges then hold the values from the command line, and nothing else has changed.
+// It saves only over a file that it was asked to stamp, as it read that file, and only with the
+// ranges that the scanner gave for those contents, once they've passed their check. They then hold
+// the values from the command line, and nothing else has changed. A file with no placeholders isn't
+// rewritten.
 claim before file_changes.Snapshot.replace_if_unchanged(seen, path, saved, _) {
   (any file_changes.snapshot(read_path, _) returned snapshot {
     read_path == path and snapshot.bytes == seen.bytes
   })
     and seen.bytes is some(contents)
-    and last scanner.find_stamps returned layout
-    and layout.size == contents.size
-    and stamping.same_outside(contents, saved, layout.ranges)
     and any cli.read<Options>(_, _, _, _, _) returned options {
-      not options.dry_run and every range in layout.ranges {
-        stamping.holds(saved, range, requested(options, range.kind))
+      not options.dry_run and any scanner.find_stamps(_, name, _) returned layout {
+        is_named(path, name, options)
+          and scanner.gave(name, layout)
+          and layout.size == contents.size
+          and layout.digest == sha256.sha256_of(contents)
+          and not layout.ranges.is_empty()
+          and stamping.same_outside(contents, saved, layout.ranges)
+          and every range in layout.ranges {
+            stamping.holds(saved, range, requested(options, range.kind))
+          }
       }
     }
 }
 
-// The scanner is asked once, about the folder and the file on the command line, and is given the
-// size and the digest of what the command read from that file.
+// The scanner is asked about the folder on the command line and a file that's to be stamped, and is
+// given the size and the digest of what the command read from that file. For one FILE, it's asked
+// once.
 claim before scanner.Scanner.scan(granted, name, size, digest) {
-  not scanner.Scanner.scan called and any cli.read<Options>(_, _, _, _, _) returned options {
-    name == options.file
+  any cli.read<Options>(_, _, _, _, _) returned options {
+    (options.all or not scanner.Scanner.scan called)
       and identical(granted, grants.readable(options.folder.path()))
       and any file_changes.snapshot(path, _) returned snapshot {
-        is_named(path, options)
+        is_named(path, name, options)
           and snapshot.bytes is some(contents)
           and size == contents.size
           and digest == sha256.sha256_of(contents)
@@ -58,26 +67,16 @@ claim before scanner.Scanner.scan(granted, name, size, digest) {
   }
 }
 
-// It saves only over that file, and only if the scan was for the contents that it replaces.
-claim before file_changes.Snapshot.replace_if_unchanged(seen, path, _, _) {
-  (any cli.read<Options>(_, _, _, _, _) returned options { is_named(path, options) })
-    and seen.bytes is some(contents)
-    and last scanner.find_stamps returned layout
-    and any scanner.Scanner.scan(_, _, size, digest) returned ranges {
-      ranges == layout.ranges and size == contents.size and digest == sha256.sha256_of(contents)
+// `name` is FILE, and the path is where that leads in FOLDER. With --all, it's any name below
+// FOLDER that isn't skipped.
+spec fn is_named(path: Path, name: Str, options: Options) -> Bool {
+  if options.all {
+    options.folder.path().inside(name) == path and not skips.covers(options.skip, name)
+  } else {
+    name == options.file and any file_details.resolve_inside(folder, text, _) returned resolved {
+      folder == options.folder.path() and text == name and resolved == path
     }
-}
-
-// The path is where FILE leads in FOLDER.
-spec fn is_named(path: Path, options: Options) -> Bool {
-  any file_details.resolve_inside(folder, name, _) returned resolved {
-    folder == options.folder.path() and name == options.file and resolved == path
   }
-}
-
-// A file with no placeholders isn't rewritten.
-claim before file_changes.Snapshot.replace_if_unchanged(_, _, _, _) {
-  last scanner.find_stamps returned layout and not layout.ranges.is_empty()
 }
 
 // An empty value or a stray line ending is nearly always a slip in the build script.
@@ -148,21 +147,38 @@ fn stamp_file(folder: Path, name: Str, values: Values, is_dry_run: Bool) -> Text
 spec fn has_no_options() -> Bool { cli.read<Options>(_, _, _, _, _) failed _ }
 
 fn main() -> u8 {
-  // Apart from --help, a run succeeds only after a scan. A real run has then saved its stamps.
+  // Apart from --help, a run on one FILE succeeds only after a scan. A real run has then saved its
+  // stamps.
   claim if result == 0 or result == 3 {
     has_no_options() or any cli.read<Options>(_, _, _, _, _) returned options {
-      last scanner.find_stamps returned layout
-        and (options.dry_run
-          or layout.ranges.is_empty()
-          or file_changes.Snapshot.replace_if_unchanged returned _)
+      options.all
+        or (last scanner.find_stamps returned layout
+          and (options.dry_run
+            or layout.ranges.is_empty()
+            or file_changes.Snapshot.replace_if_unchanged returned _))
     }
   }
 
-  // A file that's refused is untouched.
+  // With --all, a run succeeds only if `stamp_folder` met no problem, and then prints its report.
+  claim if result == 0 or result == 3 {
+    has_no_options() or any cli.read<Options>(_, _, _, _, _) returned options {
+      not options.all
+        or any whole_folder.stamp_folder(folder, skip_paths, _, is_dry_run) returned outcome {
+          folder == options.folder.path()
+            and skip_paths == options.skip
+            and is_dry_run == options.dry_run
+            and outcome.problems.is_empty()
+            and (result == 3 or io.printed() == outcome.report.bytes)
+        }
+    }
+  }
+
+  // A file that's refused is untouched, and so is the rest of its folder.
   claim if result == 1 { file_changes.Snapshot.replace_if_unchanged never called }
 
   // Good ranges are refused just when a value is too long for one of them, even in a dry run.
   claim if last cli.read<Options>(_, _, _, _, _) returned options
+      and not options.all
       and last scanner.find_stamps returned layout {
     (result == 1)
       == any range in layout.ranges { requested(options, range.kind).size > range.length }
@@ -171,14 +187,15 @@ fn main() -> u8 {
   // The report depends on the file's name, the ranges and the values, and not on --dry-run.
   claim if result == 0 {
     has_no_options() or any cli.read<Options>(_, _, _, _, _) returned options {
-      options.file is some(name)
-        and last scanner.find_stamps returned layout
-        and io.printed()
-          == report.of_stamps(name, layout.ranges, Values {
-            version: options.version,
-            date: "{options.date}",
-            commit: options.commit,
-          }).bytes
+      options.all
+        or (options.file is some(name)
+          and last scanner.find_stamps returned layout
+          and io.printed()
+            == report.of_stamps(name, layout.ranges, Values {
+              version: options.version,
+              date: "{options.date}",
+              commit: options.commit,
+            }).bytes)
     }
   }
 

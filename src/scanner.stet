@@ -55,6 +55,13 @@ pub fn Layout.is_for(self, contents: [u8]) -> Bool {
   contents.size == @size and sha256.sha256(contents) == @digest
 }
 
+// The scanner was asked about `name`, with this size and digest, and answered with these ranges.
+pub spec fn gave(name: Str, layout: Layout) -> Bool {
+  any Scanner.scan(_, scanned, size, digest) returned ranges {
+    scanned == name and size == layout.size and digest == layout.digest and ranges == layout.ranges
+  }
+}
+
 pub type ScanError = bad_range | failed(Text)
 
 // `contents` is what the caller read from that file.

@@ -15,6 +15,13 @@ pub fn leave_out(skipped: [Text], name: Str) -> Bool {
   skipped.any(skip => name == skip or is_below(name, skip))
 }
 
+// One of `paths` names `name`, or a folder above it.
+pub spec fn covers(paths: [Text], name: Str) -> Bool {
+  any path in paths {
+    (name.bytes + ['/']).starts_with(name_of(path).bytes + ['/'])
+  }
+}
+
 pub const names_nothing: Str = "it names nothing below FOLDER"
 
 // Returns the reason, if PATH doesn't plainly name something below `top`.

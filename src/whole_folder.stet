@@ -8,6 +8,7 @@ import ./listing
 import ./problem { Problem }
 import ./report
 import ./scanner { Layout }
+import ./skips
 import ./stamping { Values }
 
 // What the run has to say on standard output, and on standard error.
@@ -17,10 +18,62 @@ pub data Outcome { report: Text = "", problems: List<Problem> = [] }
 // doesn't grow with the folder's size.
 data Pending { name: Text, layout: Layout }
 
+spec fn was_scanned(name: Str, layout: Layout) -> Bool {
+  scanner.gave(name, layout) and any scanner.find_stamps(_, scanned, _) returned found {
+    scanned == name and found == layout
+  }
+}
+
+spec fn no_check_failed() -> Bool {
+  checks.check_file never failed and FileInfo.check_access never returned :failed(_)
+}
+
+spec fn was_saved(folder: Path, name: Str) -> Bool {
+  any file_changes.Snapshot.replace_if_unchanged(_, path, _, _) returned _ {
+    folder.inside(name) == path
+  }
+}
+
 pub fn stamp_folder(folder: Path, skip_paths: [Text], values: Values, is_dry_run: Bool) -> Outcome {
+  // Nothing is saved until every file that was listed has passed its checks, and none has failed.
+  claim before file_changes.Snapshot.replace_if_unchanged(_, _, _, _) {
+    last listing.list_files returned found
+      and found.problems.is_empty()
+      and (every name in found.files { checks.check_file(name: name) returned _ })
+      and no_check_failed()
+  }
+
+  // A run that meets no problem has checked every file. A real one has saved each that has stamps.
+  claim if succeeds and result.problems.is_empty() {
+    last listing.list_files returned found
+      and found.problems.is_empty()
+      and every name in found.files {
+        any checks.check_file(_, checked_name, _, _) returned checked {
+          checked_name == name
+            and (is_dry_run or checked.layout.ranges.is_empty() or was_saved(folder, name))
+        }
+      }
+  }
+
   found = listing.list_files(folder, skip_paths)
   var pending = List<Pending>(), problems = copy found.problems
-  for name in found.files {
+  for at, name in found.files {
+    invariant every file in pending {
+      was_scanned(file.name, file.layout)
+        and not file.layout.ranges.is_empty()
+        and not skips.covers(skip_paths, file.name)
+    }
+
+    invariant if problems.is_empty() { found.problems.is_empty() and no_check_failed() }
+    invariant if problems.is_empty() {
+      every done in found.files[..at] {
+        any checks.check_file(_, checked_name, _, _) returned checked {
+          checked_name == done
+            and (checked.layout.ranges.is_empty() or any file in pending { file.name == done })
+        }
+      }
+    }
+
     match check(folder, name, values) {
       :passed(layout) => if not layout.ranges.is_empty() { pending.push(Pending { name, layout }) }
       :failed(reasons) => problems.extend(reasons)
@@ -34,7 +87,9 @@ pub fn stamp_folder(folder: Path, skip_paths: [Text], values: Values, is_dry_run
   if not is_dry_run { sync_folders(folder, found.files) }
 
   var lines = ""
-  for file in pending {
+  for at, file in pending {
+    invariant is_dry_run or every done in pending[..at] { was_saved(folder, done.name) }
+
     if not is_dry_run and save(folder, file, values) is some(failure) {
       return Outcome { report: lines, problems: [failure] }
     }
@@ -60,6 +115,15 @@ fn fail_unless_regular(folder: Path, name: Str) {
 type Verdict = passed(Layout) | failed(List<Problem>)
 
 fn check(folder: Path, name: Str, values: Values) -> Verdict {
+  claim match result {
+    :passed(layout) => was_scanned(name, layout)
+      and no_check_failed()
+      and any checks.check_file(_, checked_name, _, _) returned checked {
+        checked_name == name and checked.layout == layout
+      }
+    :failed(problems) => not problems.is_empty()
+  }
+
   layout = check_alone(folder, name, values) catch failure {
     // The first two are failures of a file that has placeholders, so it has to be writable too.
     return :failed(match failure {
@@ -109,6 +173,8 @@ fn sync_folders(folder: Path, files: [Text]) {
 }
 
 fn save(folder: Path, file: Pending, values: Values) -> Problem? {
+  claim if result is some(problem) { not problem.is_refusal } else { was_saved(folder, file.name) }
+
   name = file.name
   save_if_unchanged(folder, name, file.layout, values) catch failure {
     return match failure {
