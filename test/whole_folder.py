@@ -16,9 +16,17 @@ NAMES = [b"a", b"a.b", b"a-b", b"a0", b"ab", b"A", b".a", b"-a", b"a b", b"a\n",
 CONTENTS = [b"", b"plain\0\xff", b"v[@VERSION@]", b"[@DATE__@] [@COMMIT____@]\n"]
 LEFTOVER = b".z.af63f74c86021a6d.saving~"
 
+# Stet's runtime prints this once in each process, but only in a development build.
+HARD_LINK_HINT = (
+    b"A saved file had other names (hard links), which still have the old contents."
+    b" (said once an hour)\n"
+)
+
 
 def stamp(*arguments):
-    return subprocess.run([*COMMAND, *arguments], capture_output=True, timeout=120)
+    run = subprocess.run([*COMMAND, *arguments], capture_output=True, timeout=120)
+    run.stderr = run.stderr.replace(HARD_LINK_HINT, b"")
+    return run
 
 
 def write(path, contents):
@@ -96,7 +104,8 @@ def compare_with_loop(seed):
     assert regular_files(b"gen") == before, seed
     run = stamp(*arguments)
     expected = (exit_code, b"" if exit_code else report)
-    assert (run.returncode, run.stdout) == (dry_run.returncode, dry_run.stdout) == expected, (seed, run)
+    assert (dry_run.returncode, dry_run.stdout) == expected, (seed, dry_run)
+    assert (run.returncode, run.stdout) == expected, (seed, run)
     assert run.stderr == errors, (seed, run.stderr, errors)
 
     after, twins = regular_files(b"gen"), regular_files(b"twin")
@@ -127,7 +136,8 @@ for folder in ["missing", "real/file"]:
 
 # 5,000 small files. The limit leaves room for a slow disk, but a loop of runs would take minutes.
 for number in range(5000):
-    write(f"many/{number % 70}/{number}", b"[@VERSION@] [@DATE__@]" if number % 10 == 0 else b"plain")
+    contents = b"[@VERSION@] [@DATE__@]" if number % 10 == 0 else b"plain"
+    write(f"many/{number % 70}/{number}", contents)
 started = time.monotonic()
 run = stamp("--all", "many")
 assert run.stdout.endswith(b"\ntotal: 1000 stamps in 500 of 5000 files\n"), run.stderr
