@@ -406,6 +406,7 @@ test "whenever someone meddles, a run finishes, writes nothing or stops there" w
 }
 
 test "two runs at once leave each file as one of them reported it" with scenarios {
+  set_time_limit(120s)
   with_files([], () => {
     other_run = each(stamp_most, "{stamp_most.replace("--skip keep --all ", "")} b/file")
     var operation = 1

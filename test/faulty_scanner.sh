@@ -22,16 +22,18 @@ def at(start, length, kind="date"):
 def scan(contents):
     $1
 PYTHON
-  code=0
-  "$program" --version 1 --date 2027-01-07 --commit a gen file > out 2> err || code=$?
-  if [ "$code" != "$2" ] || ! grep -qF -- "$3" err; then
-    echo "$1: expected exit code $2 and '$3', but got $code: $(cat err)"
-    exit 1
-  fi
+  for which in file --all; do
+    code=0
+    "$program" --version 1 --date 2027-01-07 --commit a gen "$which" > out 2> err || code=$?
+    if [ "$code" != "$2" ] || ! grep -qF -- "$3" err; then
+      echo "$1, with $which: expected exit code $2 and '$3', but got $code: $(cat err)"
+      exit 1
+    fi
 
-  test ! -s out
-  cmp original gen/file
-  test "$(ls -A gen)" = file
+    test ! -s out
+    cmp original gen/file
+    test "$(ls -A gen)" = file
+  done
 }
 
 expect_untouched 'return [at(0, 10), at(9, 10)]' 1 "refused: the scanner's ranges"
@@ -58,3 +60,12 @@ for change in \
 do
   expect_untouched "$change" 2 'the scan failed: PermissionError'
 done
+
+# With --all, Python is started again after a crash, so that the other files are still checked.
+expect_untouched 'return os._exit(0) if b"[" in contents else []' 2 'the scan failed'
+cp original gen/a
+echo plain > gen/b
+code=0
+"$program" --version 1 --date 2027-01-07 --commit a gen --all > out 2> err || code=$?
+test "$code" = 2
+test "$(grep '^stamp: ' err | cut -d : -f 2 | tr -d '\n')" = ' a file'
