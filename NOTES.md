@@ -5,10 +5,10 @@
   the user may write each file and its folder, since a trial would write in a dry run. So a few
   saves can still be denied partway: of a file whose group the user can't keep, and, in a sticky
   folder, of another user's file or of one with a second hard link.
-- **Does rule 10 have to hold against someone who rearranges FOLDER during a save?** A link is looked
-  for just before each save. If the file's folder is swapped for a link to a skipped folder after
-  that, and that one has a file of the same name and bytes, the skipped file is stamped. The saves
-  that follow no link don't take turns with other runs, which seemed the likelier harm.
+- **Does rule 10 have to hold against someone who rearranges FOLDER during a save?** A link is
+  looked for just before each save. If the file's folder is swapped for a link to a skipped folder
+  after that, and that one has a file of the same name and bytes, the skipped file is stamped.
+  Stet's saves that follow no link don't take turns with other runs, which seemed the likelier harm.
 
 ## Rules that must always hold
 1. A stamped file has the same size as before, and every byte outside the reported ranges is

@@ -1,7 +1,8 @@
 # stamp
 
-Fills in the version, build date and commit of a generated file, and leaves every other byte as it
-was. A Python module finds the placeholders, and the command checks its answer before it writes.
+Fills in the version, build date and commit of a generated file, or of a whole folder, and leaves
+every other byte as it was. A Python module finds the placeholders, and the command checks its
+answer before it writes.
 
 ## Running it
 `stet release -o out/stamp` builds it, given Python 3.11 or later and a C compiler. Ship the whole
@@ -38,25 +39,64 @@ have root's right to read another user's private file. Each of these is exit cod
 
 The Python module is python/stamp_offsets.py. Other Python can import it and call `scan(contents)`.
 
+## Stamping a whole folder
+`--all` takes FOLDER and no FILE. It stamps every regular file below FOLDER, hidden ones too, and
+passes over links, pipes, sockets and devices.
+
+    $ mkdir -p /tmp/release/doc
+    $ echo 'v[@VERSION@]' > /tmp/release/app.txt
+    $ echo 'Write [@DATE@] for the date.' > /tmp/release/doc/guide.md
+    $ out/stamp --version 1.4.0 --date 2027-01-07 --commit 9fceb02d0ae5 \
+        --all --skip doc /tmp/release
+    app.txt: version at byte 1, length 11: 1.4.0
+    app.txt: 1 stamp
+    total: 1 stamp in 1 of 1 file
+
+The report has the files with placeholders, in the byte order of their names. Its last line counts
+the stamps, those files, and all that were scanned.
+
+`--skip PATH` leaves out a file, or a folder and all below it, and may be repeated. PATH is relative
+to FOLDER, matches whole names and has no wildcards. It's exit code 2 if PATH is absolute, has a
+`..` part, names nothing below FOLDER, or is or goes through a link.
+
+Every file is checked before any is written, even in a dry run. It's also a problem if a folder
+can't be listed, or if you can't write a file that has placeholders, or its folder. If there are
+problems, nothing is written and standard error names them all. The exit code is then 1 if they're
+all refusals, and otherwise 2.
+
+If a save fails, or its file has changed since it was checked, the run stops there with exit code 2.
+It prints the lines of the files already saved, and no total. Run it again to finish the job.
+
 ## What's proved
 These hold whatever Python answers.
 - The command saves only if every reported range is wholly inside the file and no two overlap. That
   rule is checked on every answer, and the proof is that no save can skip the check.
-- Python is asked at most once, about the FOLDER and FILE on the command line, and is given the size
-  and SHA-256 of what the command read there. The command saves only over that file, and only with
-  the ranges of that answer.
+- Python is asked about the FOLDER on the command line, and is given the size and SHA-256 of what
+  the command read from the file. The command saves over a file only with the ranges that Python
+  gave for that name, size and SHA-256, and never if it gave none.
 - What it saves has the size of what it read, and the same bytes outside the reported ranges.
 - Each range in what it saves holds the whole value from the command line, and then only spaces. So
   if a value is too long for any of its ranges, nothing is saved.
-- Once the ranges have passed their check, the exit code is 1 just when a value is too long for one
-  of them. No run that exits with 1 has tried to save.
-- Once its options are accepted, a real run that exits with 0 or 3 has saved the file, unless Python
-  reported no ranges. In that case nothing is saved.
+- No run that exits with 1 has tried to save.
 - A dry run saves nothing, and the command has no other way to change a file.
+
+For one FILE:
+- Python is asked at most once, about that file, and no other is saved.
+- Once the ranges have passed their check, the exit code is 1 just when a value is too long for one
+  of them.
+- Once its options are accepted, a real run that exits with 0 or 3 has saved the file, unless Python
+  reported no ranges.
 - Given the same ranges, a dry run and a real run that both exit with 0 print the same report.
 
-The proofs stop at the calls to Python and to Stet's libraries, which find the path, read and save.
-They don't say that a run succeeds, or that it never panics.
+With `--all`:
+- Nothing is saved until every listed file has passed the checks of a run on one FILE. Nor is it if
+  the listing reported a problem, or the system said that a file or a folder can't be written.
+- A file is scanned or saved only by a name inside FOLDER that's neither skipped nor below a skip.
+- Once its options are accepted, a real run that exits with 0 or 3 has saved every listed file for
+  which Python reported ranges.
+
+The proofs stop at the calls to Python and to Stet's libraries, which list, find the path, read and
+save. They don't say that a run succeeds, or that it never panics.
 
 ## What's only tested
 - That Python opens the file that it's asked about, and gives up if the size or the SHA-256 differs.
@@ -70,13 +110,22 @@ They don't say that a run succeeds, or that it never panics.
   or sticky bit is left alone.
 - That a file that a program still has open for writing is left alone.
 - That a kill, a power cut or a failing disk leaves the old file or the stamped one, and that two
-  runs at once act as if one came after the other, unless one fails because the file changed.
+  runs on one FILE act as if one came after the other, unless one fails because the file changed.
+- With `--all`: which files are listed and in what order, that a folder that can't be listed is a
+  problem, that no link is followed, how a `--skip` is spelled and when it's a mistake, and that the
+  system is asked whether each file to be stamped and its folder can be written.
+- With `--all`: that a dry run prints a real run's report, that a run stops at a file that fails or
+  has changed, and that running it again finishes the job. Two runs at once may each stamp some of
+  the files, but each file is stamped and reported by only one.
 - That Python can't change a file, or read the files beside the folder. Its sandbox enforces that as
   it runs.
 
 Stamp a file only after its generator has finished. A file that a program has open for writing isn't
 stamped, but only Linux can tell that, on a local disk, to root or the file's owner. A write during
 a run is noticed up to the save's last check. If a writer gets past both checks, whatever it then
-writes through that open file is lost.
+writes through that open file is lost. Don't rearrange FOLDER during a run either: if a
+file's folder becomes a link during that file's save, an identical file that it leads to in FOLDER
+can be stamped in its place, even a skipped one.
 
-The file is held in memory, which takes about three times its size, and 100 bytes for each stamp.
+One file at a time is held in memory, which takes about three times its size. Each stamp takes 100
+bytes more, and with `--all`, each name in the folder takes about 200.
