@@ -1,33 +1,34 @@
 # Notes
 
 ## Open questions
-- **Should `--all` try a save before it writes the first file?** It only asks the system whether
-  the user may write each file and its folder, since a trial would write in a dry run. So a few
-  saves can still be denied partway: of a file whose group the user can't keep, and, in a sticky
-  folder, of another user's file or of one with a second hard link.
-- **Does rule 10 have to hold against someone who rearranges FOLDER during a save?** A link is
-  looked for just before each save. If the file's folder is swapped for a link to a skipped folder
-  after that, and that one has a file of the same name and bytes, the skipped file is stamped.
-  Stet's saves that follow no link don't take turns with other runs, which seemed the likelier harm.
+- **What should happen when CHAR doesn't fill a placeholder exactly?** U+200B has 3 bytes, so it
+  fills the 6 that `1.4.0` leaves in `[@VERSION@]`, but not the 5 that `1.10.0` leaves. The file
+  can't change size (rule 1), so it's refused (rule 3). Part of a character would be broken UTF-8,
+  and spaces for the odd bytes would show a gap, in a file that can't be stamped again. The cost is
+  that a version of another length can need another number of underscores.
 
 ## Rules that must always hold
 1. A stamped file has the same size as before, and every byte outside the reported ranges is
    unchanged.
 2. A file with a range that overlaps another, or isn't wholly inside the file, is refused and left
    untouched.
-3. A value is never truncated. Each range gets its whole value, padded to the range's length, or
-   else the file is refused and left untouched.
+3. A value is never truncated, and nor is a padding character. Each range gets its whole value,
+   padded to the range's length with the `--pad` character, or with spaces if there's no `--pad`.
+   Or else the file is refused and left untouched.
 4. A dry run writes nothing, and shows the same report as a real run.
 5. A file is never left half stamped, whatever fails.
 6. The scanner can't change any file.
 7. The ranges come from the same file, with the same contents, as the one that's saved.
 8. With `--all`, nothing is written unless every file has passed its checks.
-9. With `--all`, each file ends up untouched, or exactly as a run on it alone would leave it.
-10. Nothing that's skipped or outside FOLDER ever changes.
+9. With `--all`, each file ends up untouched, or exactly as a run on it alone would leave it,
+   padding included.
+10. Nothing that's skipped or outside FOLDER ever changes. For skipped files, that doesn't hold
+    against someone who rearranges FOLDER during a save.
 
 ## Other rules
 - A value replaces its whole placeholder, so a second run finds none, and the first run's values
-  stay. But a value that itself looks like a placeholder is stamped by the next run.
+  and padding stay. But if a value or its padding makes a new placeholder, alone or with the bytes
+  beside it, the next run stamps that.
 - "In place" means the same name. The file is replaced in one step, so another hard link keeps the
   old bytes.
 - A file with placeholders that has capabilities, or a setuid, setgid or sticky bit, is left
@@ -36,6 +37,10 @@
   clock, so that a build can be repeated.
 - A version or a commit can't be empty or have control characters, and has to be UTF-8. It's written
   as it is, with no escaping for the file's own syntax.
+- For `--pad`, the control characters are U+0000 to U+001F and U+007F to U+009F. So CHAR may be a
+  direction mark or a line separator, which a version or a commit can't have.
+- A refusal names the first placeholder that's too short for its value. Only if there's none does it
+  name the first that CHAR can't fill exactly.
 - Placeholders are found only as ASCII bytes, so those in UTF-16 text aren't.
 - An empty range is bad, and so are ranges that aren't in the file's order.
 - A bad range means a bug in the scanner, so a call stack is printed before the refusal.
@@ -62,6 +67,9 @@ With `--all`:
 - If a `--skip` is wrong, the run names each wrong one, and reads no file.
 - A file with a problem gets the one reason that a run on it alone would give. If it has
   placeholders, it gets another line if it can't be written, and another if its folder can't.
+- No save is tried beforehand. The system is only asked whether each file and its folder can be
+  written. So a few saves can still be denied partway: of a file whose group the user can't keep,
+  and, in a sticky folder, of another user's file or of one with a second hard link.
 - A folder that can't be listed is put in order by its own name, so `a` precedes `a.txt`.
 - Just before its save, a file has to be a regular file that no link leads to, have the bytes that
   were checked, and still pass the checks of its mode, its capabilities and its writers. Files with
