@@ -45,7 +45,7 @@ claim before file_changes.Snapshot.replace_if_unchanged(seen, path, saved, _) {
           and not layout.ranges.is_empty()
           and stamping.same_outside(contents, saved, layout.ranges)
           and every range in layout.ranges {
-            stamping.holds(saved, range, requested(options, range.kind))
+            stamping.holds(saved, range, requested(options, range.kind), " ")
           }
       }
     }
@@ -195,6 +195,7 @@ fn main() -> u8 {
               version: options.version,
               date: "{options.date}",
               commit: options.commit,
+              pad: [' '],
             }).bytes)
     }
   }
@@ -202,13 +203,20 @@ fn main() -> u8 {
   options = cli.read<Options>("stamp") catch e { return cli.report(e) }
   if options.mistake() is some(mistake) { return io.report(2, "stamp: {mistake} (see --help)") }
 
-  values = Values { version: options.version, date: "{options.date}", commit: options.commit }
+  values = Values {
+    version: options.version,
+    date: "{options.date}",
+    commit: options.commit,
+    pad: [' '],
+  }
+
   name = options.file
     else return run_on_folder(options.folder.path(), options.skip, values, options.dry_run)
 
   changes = stamp_file(options.folder.path(), name, values, options.dry_run) catch failure {
     return match failure {
       stamping.TooLong(e) => Problem.too_long(name, e.range, values).log()
+      stamping.UnevenGap(e) => Problem.uneven_gap(name, e.range, values).log()
       scanner.ScanError(e) => Problem.of_scan(name, e).log()
       Unreachable(_) =>
         report_error(2, name, "it's outside {options.folder.text()}, or access is denied")

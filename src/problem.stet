@@ -15,6 +15,10 @@ pub fn Problem.too_long(name: Str, range: Range, values: Values) -> Problem {
   Problem.refusal(name, report.too_long(range, values))
 }
 
+pub fn Problem.uneven_gap(name: Str, range: Range, values: Values) -> Problem {
+  Problem.refusal(name, report.uneven_gap(range, values))
+}
+
 pub fn Problem.of_scan(name: Str, error: ScanError) -> Problem {
   match error {
     :bad_range =>

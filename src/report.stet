@@ -29,3 +29,9 @@ pub fn too_long(range: Range, values: Values) -> Text {
   size = values.for_kind(range.kind).size
   "the {range.kind} has {size} bytes, but its placeholder at byte {range.start} has {range.length}"
 }
+
+pub fn uneven_gap(range: Range, values: Values) -> Text {
+  gap = counted(values.gap_in(range), "byte")
+  "the {range.kind} leaves {gap} of its placeholder at byte {range.start}, "
+    + "which isn't a multiple of the {values.pad.size} in the --pad character"
+}

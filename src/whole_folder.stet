@@ -125,10 +125,12 @@ fn check(folder: Path, name: Str, values: Values) -> Verdict {
   }
 
   layout = check_alone(folder, name, values) catch failure {
-    // The first two are failures of a file that has placeholders, so it has to be writable too.
+    // The first three are failures of a file that has placeholders, so it has to be writable too.
     return :failed(match failure {
       stamping.TooLong(e) =>
         [Problem.too_long(name, e.range, values)] + write_problems(folder, name)
+      stamping.UnevenGap(e) =>
+        [Problem.uneven_gap(name, e.range, values)] + write_problems(folder, name)
       checks.Loss(loss) => [Problem { name, reason: loss.message }] + write_problems(folder, name)
       scanner.ScanError(e) => [Problem.of_scan(name, e)]
       io.Error(e) => [Problem.of_io(name, e)]
@@ -178,7 +180,8 @@ fn save(folder: Path, file: Pending, values: Values) -> Problem? {
   name = file.name
   save_if_unchanged(folder, name, file.layout, values) catch failure {
     return match failure {
-      stamping.TooLong(_) => panic("these values fitted these ranges when the file was checked")
+      stamping.TooLong(_) | stamping.UnevenGap(_) =>
+        panic("these values fitted these ranges when the file was checked")
       checks.Loss(loss) => Problem { name, reason: loss.message }
       io.Error(e) => Problem.of_io(name, e)
     }
