@@ -29,7 +29,7 @@ spaces. A date has 10 bytes, so it needs at least `[@DATE__@]`. Offsets count by
 | Exit code | Meaning |
 |-|-|
 | 0 | The file was stamped, would be in a dry run, or has no placeholders. |
-| 1 | The file was refused and is untouched: a value is too long, or a range is bad. |
+| 1 | The file was refused and is untouched: a value is too long, the padding doesn't fit, or a range is bad. |
 | 2 | An argument is wrong, or the file couldn't be read, scanned or saved. |
 | 3 | The run succeeded, but its report couldn't be printed. |
 
@@ -38,6 +38,28 @@ below it, is in /dev (even /dev/shm), /proc or /sys, or has a line feed in its n
 have root's right to read another user's private file. Each of these is exit code 2.
 
 The Python module is python/stamp_offsets.py. Other Python can import it and call `scan(contents)`.
+
+## Choosing the padding
+`--pad CHAR` pads with CHAR instead of spaces, in all three kinds of stamp, on one FILE or with
+`--all`. CHAR is one Unicode code point, and is written as UTF-8. The word `nul` stands for a zero
+byte. The report doesn't show the padding.
+
+| Option | With version `1.4.0`, `[@VERSION@]` becomes |
+|-|-|
+| `--pad .` | `1.4.0......` |
+| `--pad 0` | `1.4.0000000` |
+| `--pad nul` | `1.4.0` and six zero bytes |
+| `--pad $'\u200b'`, in bash | `1.4.0` and two zero-width spaces, of 3 bytes each |
+
+A value that fills its placeholder gets no padding. So if a zero byte has to end a string, make the
+placeholder longer than the value.
+
+A file never changes size, so a CHAR of several bytes has to fill what the value leaves exactly.
+Otherwise the file is refused. Version `1.10.0` leaves 5 bytes of `[@VERSION@]`, so with a
+zero-width space it needs `[@VERSION_@]`.
+
+It's exit code 2 if CHAR is empty, is several characters other than `nul`, is a control character or
+isn't UTF-8.
 
 ## Stamping a whole folder
 `--all` takes FOLDER and no FILE. It stamps every regular file below FOLDER, hidden ones too, and

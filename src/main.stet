@@ -1,5 +1,5 @@
-// stamp [--dry-run] --version VERSION --date DATE --commit COMMIT FOLDER FILE
-// stamp [--dry-run] --version VERSION --date DATE --commit COMMIT --all [--skip PATH]... FOLDER
+// stamp [OPTIONS] --version VERSION --date DATE --commit COMMIT FOLDER FILE
+// stamp [OPTIONS] --version VERSION --date DATE --commit COMMIT --all [--skip PATH]... FOLDER
 //
 // Fills in the placeholders of one generated file, or of a whole folder, and prints what it
 // changed.
@@ -84,6 +84,16 @@ type Value = Text
   where not it.is_empty(), "can't be empty",
     printf.replace_control_chars(it) == it, "has to be UTF-8 with no control characters"
 
+type PadOption = Text
+  where it == "nul" or is_pad_character(it),
+    "has to be nul, or one UTF-8 character that isn't a control character"
+
+// An argument's text has escapes in it, so this looks at the bytes that were typed.
+fn is_pad_character(argument: Str) -> Bool {
+  bytes = system.raw_name_bytes(argument)
+  bytes.utf8() is some(text) and text.char_count() == 1 and not text.has_controls()
+}
+
 // Fills in a generated file's [@VERSION__@], [@DATE__@] and [@COMMIT__@] placeholders.
 data Options {
   folder: cli.File,  // the generated output folder, which is all that the scanner may read
@@ -91,6 +101,8 @@ data Options {
   version: Value,    // the release's version
   date: time.Date,   // the build date, as in 2027-01-07
   commit: Value,     // the commit that was built
+  // pad with this character instead of spaces, or nul for zero bytes
+  pad: PadOption?,
   dry_run: Bool,     // print the report, but don't write the file
   all: Bool,         // stamp every file below FOLDER, or none if any has a problem
   skip: List<Text>,  // with --all, leave out this file or folder, relative to FOLDER
@@ -102,6 +114,7 @@ Options is cli.Cli {
   version as "--version VERSION",
   date as "--date DATE",
   commit as "--commit COMMIT",
+  pad as "--pad CHAR",
   skip as "--skip PATH"
 }
 
@@ -110,6 +123,12 @@ fn Options.mistake(self) -> LogLine? {
   if @all != (@file is none) { return "give either FILE or --all" }
   if not @all and not @skip.is_empty() { return "--skip needs --all" }
   none
+}
+
+fn Options.values(self) -> Values {
+  choice = @pad else " "
+  pad: stamping.Pad = if choice == "nul" { [0] } else { system.raw_name_bytes(choice) }
+  Values { version: @version, date: "{@date}", commit: @commit, pad }
 }
 
 // What the user asked to have in a placeholder. It shares no code with the command.
@@ -203,12 +222,7 @@ fn main() -> u8 {
   options = cli.read<Options>("stamp") catch e { return cli.report(e) }
   if options.mistake() is some(mistake) { return io.report(2, "stamp: {mistake} (see --help)") }
 
-  values = Values {
-    version: options.version,
-    date: "{options.date}",
-    commit: options.commit,
-    pad: [' '],
-  }
+  values = options.values()
 
   name = options.file
     else return run_on_folder(options.folder.path(), options.skip, values, options.dry_run)

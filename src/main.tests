@@ -123,6 +123,37 @@ test "all three values are required, even if the file uses none" with scenarios 
   })
 }
 
+test "the padding is the character that's chosen, and the report doesn't show it" with scenarios {
+  with_tool(() => {
+    (choice, pad) = each((".", "."), ("0", "0"), ("nul", "\0"), ("-", "-"), ("' '", " "))
+    command = "--pad {choice} {release} build.toml"
+    expect run_command("--dry-run {command}").stdout == build_report
+    expect is_untouched()
+    expect run_command(command) == CommandResult { stdout: build_report }
+    expect read_file(build_path) == stamped_file.replace("1.2.3       ", "1.2.3{pad.repeat(7)}")
+  })
+}
+
+test "a gap that the pad can't fill refuses the whole file, even in a dry run" with scenarios {
+  with_tool(() => {
+    reason = "the version leaves 7 bytes of its placeholder at byte 11, "
+      + "which isn't a multiple of the 3 in the --pad character"
+    expect run_command("--pad \u{200b} {release} build.toml{each("", " --dry-run")}")
+      == CommandResult { exit_code: 1, stderr: "stamp: build.toml: refused: {reason}\n" }
+    expect is_untouched()
+  })
+}
+
+test "a pad has to be nul, or one character that isn't a control character" with scenarios {
+  with_tool(() => {
+    bad = each("", "..", "NUL", "null", "nul ", "e\u{301}", "\t", "\n", "\x7f", "\u{85}")
+    reason = "has to be nul, or one UTF-8 character that isn't a control character"
+    expect run_command("--pad '{bad}' {release} {each("build.toml", "plain.txt", "--all")}")
+      == CommandResult { exit_code: 2, stderr: "stamp: --pad: {reason} (see --help)\n" }
+    expect is_untouched()
+  })
+}
+
 // Only the command sees this write, so it's as if the file changed between the two reads, and then
 // changed back before the save could notice.
 test "ranges from other contents of the same size aren't used" with scenarios {
