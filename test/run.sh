@@ -107,6 +107,21 @@ for option in --version --commit; do
   done
 done
 
+# So does a pad: not a stray byte, part of a character, a surrogate or a zero byte in two bytes.
+for bad in '\351' '\342\200' '\355\240\200' '\300\200' ''; do
+  expect_exit 2 values --pad "$(printf "$bad")"
+  expect_text err '--pad: has to be nul, or one UTF-8 character'
+  cmp original gen/values
+done
+
+# Any other character will do: a direction mark, U+FFFD, or U+10FEE9, which is also how Stet holds
+# the stray byte above.
+for good in '\342\200\216' '\357\277\275' '\364\217\273\251'; do
+  printf '[@VERSION______@]' > gen/values
+  expect_exit 0 values --pad "$(printf "$good")"
+  printf "1.2.3$good$good$good$good" | head -c 17 | cmp - gen/values
+done
+
 # A value is written as it is, with no escaping, even if it looks like a placeholder.
 printf '"[@VERSION@]" [@COMMIT@]' > gen/values
 expect_exit 0 values --version ' "<a&b>\1' --commit '[@DATE@]'
@@ -148,3 +163,4 @@ cmp original gen/inside
 expect_exit 2 bin
 expect_exit 0 --help
 expect_text out usage
+expect_text out '--pad CHAR'

@@ -80,7 +80,7 @@ def counted(count, noun):
     return f"{count} {noun}" + ("" if count == 1 else "s")
 
 
-def compare_with_loop(seed):
+def compare_with_loop(seed, *options):
     for top in ["gen", "twin"]:
         shutil.rmtree(top, ignore_errors=True)
     made = generate(b"gen", seed)
@@ -91,7 +91,8 @@ def compare_with_loop(seed):
         return name != LEFTOVER and not any((name + b"/").startswith(skip + b"/") for skip in skips)
 
     before = regular_files(b"gen")
-    alone = {name: stamp("twin", "--", name) for name in sorted(filter(is_wanted, before))}
+    wanted = sorted(filter(is_wanted, before))
+    alone = {name: stamp(*options, "twin", "--", name) for name in wanted}
     exit_code = max((run.returncode for run in alone.values()), default=0)
     stamped = [name for name, run in alone.items() if b" at byte " in run.stdout]
     report = b"".join(alone[name].stdout for name in stamped)
@@ -99,7 +100,7 @@ def compare_with_loop(seed):
     report += f"total: {stamps} in {len(stamped)} of {counted(len(alone), 'file')}\n".encode()
     errors = b"".join(run.stderr for run in alone.values())
 
-    arguments = ["--all", *(b"--skip=" + skip for skip in skips), "gen"]
+    arguments = [*options, "--all", *(b"--skip=" + skip for skip in skips), "gen"]
     dry_run = stamp("--dry-run", *arguments)
     assert regular_files(b"gen") == before, seed
     run = stamp(*arguments)
@@ -121,6 +122,8 @@ def compare_with_loop(seed):
 write(b"outside/file", b"[@VERSION@]")
 outside = regular_files(b"outside")
 assert {compare_with_loop(seed) for seed in range(30)} == {0, 1, 2}
+for pad in ["nul", "\u200b"]:
+    assert {compare_with_loop(seed, "--pad", pad) for seed in range(12)} == {0, 1, 2}, pad
 assert regular_files(b"outside") == outside
 
 # FOLDER itself may be a link, and a socket is passed over.
