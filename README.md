@@ -97,18 +97,20 @@ These hold whatever Python answers.
   the command read from the file. The command saves over a file only with the ranges that Python
   gave for that name, size and SHA-256, and never if it gave none.
 - What it saves has the size of what it read, and the same bytes outside the reported ranges.
-- Each range in what it saves holds the whole value from the command line, and then only spaces. So
-  if a value is too long for any of its ranges, nothing is saved.
+- Each range in what it saves holds the whole value from the command line, and then only whole
+  copies of CHAR, zero bytes for `nul`, or spaces if there's no `--pad`. So if a value is too long
+  for any of its ranges, or leaves a gap that CHAR can't fill exactly, that file isn't saved.
 - No run that exits with 1 has tried to save.
 - A dry run saves nothing, and the command has no other way to change a file.
 
 For one FILE:
 - Python is asked at most once, about that file, and no other is saved.
 - Once the ranges have passed their check, the exit code is 1 just when a value is too long for one
-  of them.
+  of them, or leaves a gap that CHAR can't fill exactly.
 - Once its options are accepted, a real run that exits with 0 or 3 has saved the file, unless Python
   reported no ranges.
-- Given the same ranges, a dry run and a real run that both exit with 0 print the same report.
+- Given the same ranges, a dry run and a real run that both exit with 0 print the same report,
+  whatever the padding.
 
 With `--all`:
 - Nothing is saved until every listed file has passed the checks of a run on one FILE. Nor is it if
@@ -127,7 +129,8 @@ save. They don't say that a run succeeds, or that it never panics.
 - That a run on a good file succeeds, that wrong options exit with 2, the other exit codes, and what
   the report says.
 - That a FILE that's absolute or leads out of FOLDER is refused, and so is a value that's empty, has
-  a control character or isn't UTF-8. These are checked on every run.
+  a control character or isn't UTF-8, and a CHAR that's neither `nul` nor one UTF-8 character, or is
+  a control character. These are checked on every run.
 - That a stamped file keeps its permissions, and that one with capabilities or with a setuid, setgid
   or sticky bit is left alone.
 - That a file that a program still has open for writing is left alone.

@@ -29,8 +29,8 @@ claim never uses files except [
 
 // It saves only over a file that it was asked to stamp, as it read that file, and only with the
 // ranges that the scanner gave for those contents, once they've passed their check. They then hold
-// the values from the command line, and nothing else has changed. A file with no placeholders isn't
-// rewritten.
+// the values and the padding from the command line, and nothing else has changed. A file with no
+// placeholders isn't rewritten.
 claim before file_changes.Snapshot.replace_if_unchanged(seen, path, saved, _) {
   (any file_changes.snapshot(read_path, _) returned snapshot {
     read_path == path and snapshot.bytes == seen.bytes
@@ -45,7 +45,7 @@ claim before file_changes.Snapshot.replace_if_unchanged(seen, path, saved, _) {
           and not layout.ranges.is_empty()
           and stamping.same_outside(contents, saved, layout.ranges)
           and every range in layout.ranges {
-            stamping.holds(saved, range, requested(options, range.kind), " ")
+            stamping.holds(saved, range, requested(options, range.kind), requested_pad(options))
           }
       }
     }
@@ -140,6 +140,14 @@ spec fn requested(options: Options, kind: scanner.Kind) -> [u8] {
   }
 }
 
+// What the user asked to have repeated after each value.
+spec fn requested_pad(options: Options) -> [u8] {
+  match options.pad {
+    none => [' ']
+    some(choice) => if choice == "nul" { [0] } else { system.raw_name_bytes(choice) }
+  }
+}
+
 // FILE leads out of FOLDER, or through a folder that this user can't enter.
 data Unreachable {}
 
@@ -195,15 +203,19 @@ fn main() -> u8 {
   // A file that's refused is untouched, and so is the rest of its folder.
   claim if result == 1 { file_changes.Snapshot.replace_if_unchanged never called }
 
-  // Good ranges are refused just when a value is too long for one of them, even in a dry run.
+  // Good ranges are refused just when a value is too long for one of them, or leaves a gap that
+  // whole pads can't fill, even in a dry run.
   claim if last cli.read<Options>(_, _, _, _, _) returned options
       and not options.all
       and last scanner.find_stamps returned layout {
-    (result == 1)
-      == any range in layout.ranges { requested(options, range.kind).size > range.length }
+    (result == 1) == any range in layout.ranges {
+      requested(options, range.kind).size > range.length
+        or (range.length - requested(options, range.kind).size) % requested_pad(options).size != 0
+    }
   }
 
-  // The report depends on the file's name, the ranges and the values, and not on --dry-run.
+  // The report depends on the file's name, the ranges and the values, and not on --dry-run
+  // or --pad.
   claim if result == 0 {
     has_no_options() or any cli.read<Options>(_, _, _, _, _) returned options {
       options.all
