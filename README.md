@@ -90,37 +90,40 @@ If a save fails, or its file has changed since it was checked, the run stops the
 It prints the lines of the files already saved, and no total. Run it again to finish the job.
 
 ## What's proved
-These hold whatever Python answers.
-- The command saves only if every reported range is wholly inside the file and no two overlap. That
-  rule is checked on every answer, and the proof is that no save can skip the check.
-- Python is asked about the FOLDER on the command line, and is given the size and SHA-256 of what
-  the command read from the file. The command saves over a file only with the ranges that Python
-  gave for that name, size and SHA-256, and never if it gave none.
-- What it saves has the size of what it read, and the same bytes outside the reported ranges.
-- Each range in what it saves holds the whole value from the command line, and then only whole
-  copies of CHAR, zero bytes for `nul`, or spaces if there's no `--pad`. So if a value is too long
-  for any of its ranges, or leaves a gap that CHAR can't fill exactly, that file isn't saved.
+These hold whatever Python answers. A range is where Python says that a placeholder is.
+- A file is saved only if every range is wholly inside it and no two overlap. That rule is checked
+  on every answer, and the proof is that no save can skip the check.
+- A file is saved only with the ranges that Python gave for it, and never if it gave none. Python is
+  told the FOLDER on the command line, the file's name, and the size and SHA-256 of what the command
+  read.
+- What's saved has the size of what was read, and the same bytes outside the ranges.
+- Each saved range holds the whole value from the command line, and then only whole copies of CHAR,
+  zero bytes for `nul`, or spaces if there's no `--pad`. So a file isn't saved if a value doesn't
+  fit: if it's too long for a range, or leaves a gap that CHAR can't fill exactly.
 - No run that exits with 1 has tried to save.
-- A dry run saves nothing, and the command has no other way to change a file.
+- A dry run saves nothing, and saving is the command's only way to change a file.
 
 For one FILE:
 - Python is asked at most once, about that file, and no other is saved.
-- Once the ranges have passed their check, the exit code is 1 just when a value is too long for one
-  of them, or leaves a gap that CHAR can't fill exactly.
-- Once its options are accepted, a real run that exits with 0 or 3 has saved the file, unless Python
-  reported no ranges.
-- Given the same ranges, a dry run and a real run that both exit with 0 print the same report,
-  whatever the padding.
+- If the ranges pass their check, the exit code is 1 when a value doesn't fit, and only then.
+- If its options were accepted, a real run that exits with 0 or 3 has saved the file, unless Python
+  gave no ranges.
+- Given the same name, values and ranges, a dry run and a real run that both exit with 0 print the
+  same report, whatever the padding.
 
-With `--all`:
-- Nothing is saved until every listed file has passed the checks of a run on one FILE. Nor is it if
-  the listing reported a problem, or the system said that a file or a folder can't be written.
-- A file is scanned or saved only by a name inside FOLDER that's neither skipped nor below a skip.
-- Once its options are accepted, a real run that exits with 0 or 3 has saved every listed file for
-  which Python reported ranges.
+With `--all`, these cover the files that the run found. That it finds them all is only tested.
+- Nothing is saved until every file has been through the checks of a run on one FILE, and none has
+  failed. It's only tested that those checks use your values and CHAR, and so that a value that
+  doesn't fit stops the run before its first save.
+- Nothing is saved if the search for files reported a problem, or if the system said that a file or
+  its folder can't be written.
+- Every name that's scanned or saved is inside FOLDER, and is neither skipped nor in a skipped
+  folder. It's only tested that `--skip ./doc/` is read as `doc`, and that no link is followed.
+- If its options were accepted, a real run that exits with 0 or 3 has saved every file for which
+  Python gave ranges.
 
-The proofs stop at the calls to Python and to Stet's libraries, which list, find the path, read and
-save. They don't say that a run succeeds, or that it never panics.
+The proofs don't look inside Python, or inside Stet's libraries, which read the options and find,
+read and save the files. Nor do they say that a run succeeds, or that it never crashes.
 
 ## What's only tested
 - That Python opens the file that it's asked about, and gives up if the size or the SHA-256 differs.
@@ -136,9 +139,9 @@ save. They don't say that a run succeeds, or that it never panics.
 - That a file that a program still has open for writing is left alone.
 - That a kill, a power cut or a failing disk leaves the old file or the stamped one, and that two
   runs on one FILE act as if one came after the other, unless one fails because the file changed.
-- With `--all`: which files are listed and in what order, that a folder that can't be listed is a
-  problem, that no link is followed, how a `--skip` is spelled and when it's a mistake, and that the
-  system is asked whether each file to be stamped and its folder can be written.
+- With `--all`: the order of the files, that a folder that can't be listed is a problem, when a
+  `--skip` is a mistake, and that the system is asked whether each file to be stamped and its folder
+  can be written.
 - With `--all`: that a dry run prints a real run's report, that a run stops at a file that fails or
   has changed, and that running it again finishes the job. Two runs at once may each stamp some of
   the files, but each file is stamped and reported by only one.
