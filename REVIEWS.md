@@ -58,3 +58,62 @@ last exit with 0 and no warning.
    overwrote `@DATE__@]` with the date.
 9. **An append-only file (`chattr +a`) passes the checks of `--all`,** and its save is then denied,
    with exit code 2, after earlier files were stamped. NOTES.md's list of such saves lacks it.
+
+## 2027-01-07, second review, at 3247ccb
+The code is the same as in the review above, and its bug is still there. A `chown` during the save
+is undone too. I found no new bug in the stamping, and one wrong figure in README.md.
+
+### What I tried
+Real files, with `stet build` and `stet release`. "Without root's rights" means as root with every
+capability dropped (`setpriv --bounding-set=-all --inh-caps=-all`), and not as another user. I didn't
+try power cuts, mount points or network disks.
+- Without root's rights: 432 mixes of mode, owner, group, ACL and attribute, and 24 trees with
+  files or folders that are unreadable, unwritable, sticky or a colleague's, some of them skipped.
+- Values lost to an empty shell variable, as in `--commit --dry-run`, and misspelled or misplaced
+  options. Some 550 odd names as files, folders and skips, and nearly 200 of them as FOLDER.
+- An empty environment, odd HOME, locale and umask, closed streams, slow and non-blocking pipes,
+  and low limits on open files, file size and memory. Python modules planted in FOLDER.
+- The release moved to oddly named folders, run through a link, and without stamp.foreign. What the
+  sandbox is granted when a value or a pad looks like a path: only FOLDER.
+- Signals to Python during `--all`, two runs killed at once, and the memory of both processes.
+- A compiled C program, a SQLite database and a sparse file.
+
+### Bug, in README.md: a stamp takes about 300 bytes of memory, and not 100
+    mkdir gen
+    python3 -c "print('[@VERSION@]' * 1000000)" > gen/app
+    stamp --version 1.4.0 --date 2027-01-07 --commit 9fceb02d0ae5 gen app > /dev/null
+
+- **The right answer:** about 150 MB at the peak. README.md gives three times the file's 11 MB and
+  100 bytes for each stamp, and a run on a tiny file takes 18 MB.
+- **What it did:** the command and its Python process together peaked at 330 MB, and at 950 MB for
+  3 million stamps. `/usr/bin/time` shows only the command's 115 MB, so add up both in /proc. The
+  figure only matters for a file with very many stamps.
+
+### For the owner to decide
+I saw each of these. The numbers go on from the list above. The first two matter most.
+
+10. **`--pad nul` may not mend the compiled program that the ticket describes.** With gcc -O2 and
+    `static const char *v = "[@VERSION@]"`, the stamped program printed `1.4.0`, but `strlen(v)` was
+    still 11 and `strcmp(v, "1.4.0")` still failed. The compiler had worked both out from the
+    placeholder. And a local `char c[] = "[@COMMIT____@]"` was split among instructions, even at
+    -O0, so it wasn't found, and the program printed the placeholder. The exit code was 0.
+    README.md says nothing on how to declare a placeholder in compiled code.
+11. **A colleague's file is stamped while its generator still has it open, and the rest of the
+    output is lost,** with exit code 0. I saw it without root's rights, on a file of mode 664 with
+    another owner. README.md names this gap. It would arise wherever the build and the stamping run
+    as two users.
+12. **`--all` can run out of memory after its first save, though a dry run passed.** With a small
+    `a` and a 200 MB `img`, under `ulimit -d 500000`, it stamped `a` and then ended with `stopped:
+    Memory` and exit code 102, which README.md doesn't list. It printed no report, didn't name
+    `img`, and left a hidden `.saving~` file. A second run under that limit ended the same way.
+13. **A file in a group that the user isn't in stops `--all` partway, or changes group.** With mode
+    640 or 664, the dry run passed, the real run stamped the earlier files and exited with 2, and a
+    second run failed too. A file with a second hard link, in a folder like /tmp, also stopped it
+    partway. NOTES.md names both. It doesn't say that with mode 644, 755 or 600, where the group has
+    the same rights as everyone, the file is stamped and silently gets the user's group, or its
+    setgid folder's.
+14. **A SQLite database with a placeholder in an indexed column is corrupted,** with exit code 0. It
+    then failed `pragma integrity_check`. This is like the zip in 1.
+15. **A sparse file is filled in.** A 1 GB image that took 4 KB of disk took 1 GB after stamping.
+    A stamped file also loses its `chattr` flags, such as `d` and `A`, and without root's rights,
+    attributes that only root can set.
