@@ -1,11 +1,7 @@
 # Notes
 
 ## Open questions
-- **What should happen when CHAR doesn't fill a placeholder exactly?** U+200B has 3 bytes, so it
-  fills the 6 that `1.4.0` leaves in `[@VERSION@]`, but not the 5 that `1.10.0` leaves. The file
-  can't change size (rule 1), so it's refused (rule 3). Part of a character would be broken UTF-8,
-  and spaces for the odd bytes would show a gap, in a file that can't be stamped again. The cost is
-  that a version of another length can need another number of underscores.
+None.
 
 ## Rules that must always hold
 1. A stamped file has the same size as before, and every byte outside the reported ranges is
