@@ -1,63 +1,16 @@
-// These tests run the real main with --all, on a simulated machine. The real Python can't see that
-// machine's disk, so a stand-in scans it. test/whole_folder.py uses the real one.
+// These tests run the real main with --all, on a simulated machine. test/whole_folder.py runs it
+// with the real Python.
 import file_details
 import glue
-import grants
-import sha256
 import sim
 import server/scenarios { CommandResult, read_file, run_command, start_command, write_file }
-import ./main
-import ./scanner { Digest, Kind, Range, Scanner }
-
-type DiskScanner {}
-
-DiskScanner is Scanner {
-  fn scan(self, _folder: grants.Readable, name: Str, size: Size, digest: Digest) -> List<Range>
-      fails glue.LibraryError {
-    found = io.open(path_of("gen", name)).read_exact(0, size) catch e {
-      fail glue.LibraryError { message: "{e}" }
-    }
-
-    contents = found else fail glue.LibraryError { message: "the file changed" }
-    if sha256.sha256(contents) != digest { fail glue.LibraryError { message: "the file changed" } }
-
-    var ranges = List<Range>()
-    for start in 0..size {
-      for kind in Kind.all {
-        rest = contents[start..].strip_prefix("[@{kind.name.upper_ascii()}") else continue
-        if rest[rest.skip(0, "_")..].strip_prefix("@]") is some(after) {
-          ranges.push(Range { start, length: size - start - after.size, kind })
-        }
-      }
-    }
-
-    ranges
-  }
+import ./helpers {
+  DiskScanner, Files, are_on_disk, dry_run_note, is_stamped, lines_of, placeholder, stamp,
+  stamp_all, stamp_one, with_files, write_files,
 }
+import ./scanner { Range, Scanner }
 
 with Scanner = DiskScanner {}
-
-const stamp_all = "--all --version 1.4.0 --date 2027-01-07 --commit 9fceb02d0ae5 gen"
-const dry_run_note = "stamp: dry run, so nothing was written\n"
-
-// Each file's name in gen/, and its text.
-type Files = List<(Text, Text)>
-
-fn with_files(files: Files, scene: fn()) {
-  scenarios.run(main.main, autostart: false, scene: () => {
-    io.make_folders("gen")
-    write_files(files)
-    scene()
-  })
-}
-
-fn write_files(files: Files) {
-  for (name, text) in files { write_file("gen/{name}", text) }
-}
-
-fn are_on_disk(files: Files) -> Bool {
-  files.all(((name, text)) => read_file("gen/{name}") == text)
-}
 
 const release: Files = [
   ("a/b.txt", "built [@DATE__@]\n"),
@@ -114,7 +67,7 @@ test "a folder with no files isn't an error" with scenarios {
 
 test "it takes either FILE or --all" with scenarios {
   with_files(release, () => {
-    expect run_command(each("{stamp_all} a.txt", stamp_all.replace("--all ", "")))
+    expect run_command(each("{stamp_all} a.txt", stamp_one))
       == CommandResult { exit_code: 2, stderr: "stamp: give either FILE or --all (see --help)\n" }
     expect are_on_disk(release)
   })
@@ -261,7 +214,6 @@ test "--skip needs --all" with scenarios {
 test "a program's strings can end with zero bytes, which a second run leaves" with scenarios {
   files: Files = [("app.bin", "app [@VERSION_______@]|[@DATE__@]|[@COMMIT______@]|end")]
   with_files(files, () => {
-    stamp_one = "{stamp_all.replace("--all ", "")} app.bin"
     stdout = """
       app.bin: version at byte 4, length 18: 1.4.0
       app.bin: date at byte 23, length 10: 2027-01-07
@@ -269,11 +221,11 @@ test "a program's strings can end with zero bytes, which a second run leaves" wi
       app.bin: 3 stamps
 
       """
-    expect run_command("--pad nul --dry-run {stamp_one}")
+    expect run_command("--pad nul --dry-run {stamp_one} app.bin")
       == CommandResult { stdout, stderr: dry_run_note }
     expect are_on_disk(files)
-    expect run_command("--pad nul {stamp_one}") == CommandResult { stdout }
-    expect run_command("--pad . {stamp_one}")
+    expect run_command("--pad nul {stamp_one} app.bin") == CommandResult { stdout }
+    expect run_command("--pad . {stamp_one} app.bin")
       == CommandResult { stdout: "app.bin: no placeholders\n" }
     expect read_file("gen/app.bin")
       == "app 1.4.0{"\0".repeat(13)}|2027-01-07|9fceb02d0ae5\0\0\0\0|end"
@@ -325,8 +277,7 @@ test "a gap that the pad can't fill stops --all, but not a run on another file" 
       about.html: 2 stamps
 
       """
-    expect run_command("--pad \u{200b} {stamp_all.replace("--all ", "")} about.html")
-      == CommandResult { stdout }
+    expect run_command("--pad \u{200b} {stamp_one} about.html") == CommandResult { stdout }
     expect read_file("gen/about.html")
       == "<p>Version 1.4.0\u{200b}\u{200b}, built 2027-01-07.</p>\n"
   })
@@ -335,7 +286,7 @@ test "a gap that the pad can't fill stops --all, but not a run on another file" 
 test "a value that's too long is refused in the same way, whatever the pad" with scenarios {
   files: Files = [("id.txt", "[@VERSION@] [@COMMIT_@]\n")]
   with_files(files, () => {
-    command = each(stamp_all, "{stamp_all.replace("--all ", "")} id.txt")
+    command = each(stamp_all, "{stamp_one} id.txt")
     reason = "the commit has 12 bytes, but its placeholder at byte 12 has 11"
     expect run_command("--pad {each("0", "nul", "🙂")} {command}")
       == CommandResult { exit_code: 1, stderr: "stamp: id.txt: refused: {reason}\n" }
@@ -352,17 +303,11 @@ test "a lost report has its own exit code, and every file is still stamped" with
   })
 }
 
-const placeholder: Text = "[@VERSION@]"
-const stamp: Text = "1.4.0      "
 const stamp_most = "--skip keep --all --version 1.4.0 --date 2027-01-07 --commit 9fceb02d0ae5 gen"
 
 // Three files to stamp, in this order, and two just like them that no run may change.
 const to_stamp: Files = [("a/file", placeholder), ("b/file", placeholder), ("c/file", placeholder)]
 const to_keep: Files = [("keep/file", placeholder), ("../outside/file", placeholder)]
-
-fn lines_of(name: Str) -> Text {
-  "{name}: version at byte 0, length 11: 1.4.0\n{name}: 1 stamp\n"
-}
 
 // What someone else may do to b/file during a run, and what the run says if that follows its check.
 table Meddling           | reason: Str {
@@ -408,8 +353,6 @@ fn run_with_pause(operation: Int, f: concurrent fn()) -> CommandResult? {
     sim.pause_at_file_operation(operation, 1m, () => run_command(stamp_most), _ => f())
   if paused is none { none } else { run }
 }
-
-fn is_stamped(name: Str) -> Bool { read_file("gen/{name}") == stamp }
 
 // Calls `f` as soon as a run has saved a/file.
 fn run_with_pause_after_first_save(f: concurrent fn()) -> CommandResult {
