@@ -1,0 +1,67 @@
+// These tests run the real main on files that it has to leave alone.
+import server/scenarios { CommandResult, run_command }
+import ./helpers { DiskScanner, Files, are_on_disk, stamp_all, stamp_one, with_files }
+import ./scanner { Scanner }
+
+with Scanner = DiskScanner {}
+
+const zip_reason = "it's a zip archive, which a stamp would corrupt"
+const sqlite_reason = "it's an SQLite database, which a stamp would corrupt"
+
+test "an archive or a database is left alone, unless it's skipped or has no placeholders"
+    with scenarios {
+  kept: Files = [
+    ("app.jar", "PK\x03\x04about.txt v[@VERSION@]\n"),
+    ("data/cache", "SQLite format 3\0row [@COMMIT__@] row\n"),
+    ("fonts.zip", "PK\x03\x04no stamps here\n"),
+  ]
+  files = kept + [("about.txt", "v[@VERSION@]\n")]
+  with_files(files, () => {
+    zip = "stamp: app.jar: {zip_reason}\n"
+    sqlite = "stamp: data/cache: {sqlite_reason}\n"
+    for (command, stderr) in [
+      ("{stamp_one} app.jar", zip),
+      ("{stamp_one} data/cache", sqlite),
+      ("--skip app.jar {stamp_all}", sqlite),
+      ("{stamp_all}", zip + sqlite),
+    ] {
+      expect run_command(command) == CommandResult { exit_code: 2, stderr }
+      expect run_command("--dry-run {command}") == CommandResult { exit_code: 2, stderr }
+      expect are_on_disk(files)
+    }
+
+    stdout = """
+      about.txt: version at byte 1, length 11: 1.4.0
+      about.txt: 1 stamp
+      total: 1 stamp in 1 of 2 files
+
+      """
+    expect run_command("--skip app.jar --skip data {stamp_all}") == CommandResult { stdout }
+    expect are_on_disk(kept)
+  })
+}
+
+test "a file that only resembles an archive or a database is stamped" with scenarios {
+  files: Files = [("notes.db", "SQLite format 3 [@VERSION@]\n"), ("notes.zip", "PK [@DATE__@]\n")]
+  with_files(files, () => {
+    stdout = """
+      notes.db: version at byte 16, length 11: 1.4.0
+      notes.db: 1 stamp
+      notes.zip: date at byte 3, length 10: 2027-01-07
+      notes.zip: 1 stamp
+      total: 2 stamps in 2 of 2 files
+
+      """
+    expect run_command(stamp_all) == CommandResult { stdout }
+  })
+}
+
+test "a value that doesn't fit is refused first, even in an archive" with scenarios {
+  files: Files = [("old.jar", "PK\x03\x04built [@DATE@]\n")]
+  with_files(files, () => {
+    reason = "the date has 10 bytes, but its placeholder at byte 10 has 8"
+    expect run_command(each("{stamp_one} old.jar", stamp_all))
+      == CommandResult { exit_code: 1, stderr: "stamp: old.jar: refused: {reason}\n" }
+    expect are_on_disk(files)
+  })
+}
