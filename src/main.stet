@@ -51,6 +51,13 @@ claim before file_changes.Snapshot.replace_if_unchanged(seen, path, saved, _) {
     }
 }
 
+// It never saves over what begins as a zip archive or an SQLite database does.
+claim before file_changes.Snapshot.replace_if_unchanged(seen, _, _, _) {
+  seen.bytes is some(contents)
+    and not contents.starts_with([0x50, 0x4b, 0x03, 0x04])
+    and not contents.starts_with("SQLite format 3\0")
+}
+
 // The scanner is asked about the folder on the command line and a file that's to be stamped, and is
 // given the size and the digest of what the command read from that file. For one FILE, it's asked
 // once.
