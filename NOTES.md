@@ -20,6 +20,7 @@ None.
    padding included.
 10. Nothing that's skipped or outside FOLDER ever changes. For skipped files, that doesn't hold
     against someone who rearranges FOLDER during a save.
+11. A file that begins as a zip archive or an SQLite database does is never changed.
 
 ## Other rules
 - A value replaces its whole placeholder, so a second run finds none, and the first run's values

@@ -30,8 +30,14 @@ spaces. A date has 10 bytes, so it needs at least `[@DATE__@]`. Offsets count by
 |-|-|
 | 0 | The file was stamped, would be in a dry run, or has no placeholders. |
 | 1 | The file was refused and is untouched: a value is too long, the padding doesn't fit, or a range is bad. |
-| 2 | An argument is wrong, or the file couldn't be read, scanned or saved. |
+| 2 | An argument is wrong, the file isn't safe to stamp, or it couldn't be read, scanned or saved. |
 | 3 | The run succeeded, but its report couldn't be printed. |
+
+A stamp would corrupt a zip archive or an SQLite database. So a file with placeholders is left
+untouched if it begins with the hex bytes `50 4B 03 04`, or with `SQLite format 3` and a zero byte,
+whatever its name. The exit code is 2, even in a dry run, but a value that doesn't fit is refused
+first, with 1. No other format is recognized, and compressed placeholders aren't found, so stamp
+files before you pack them.
 
 The scanner reads the files itself, in a sandbox. It can't be given a FOLDER that's `/`, has HOME
 below it, is in /dev (even /dev/shm), /proc or /sys, or has a line feed in its name. Nor does it
@@ -100,6 +106,7 @@ These hold whatever Python answers. A range is where Python says that a placehol
 - Each saved range holds the whole value from the command line, and then only whole copies of CHAR,
   zero bytes for `nul`, or spaces if there's no `--pad`. So a file isn't saved if a value doesn't
   fit: if it's too long for a range, or leaves a gap that CHAR can't fill exactly.
+- A file isn't saved if what was read from it begins as a zip archive or an SQLite database does.
 - No run that exits with 1 has tried to save.
 - A dry run saves nothing, and saving is the command's only way to change a file.
 

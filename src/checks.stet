@@ -6,11 +6,13 @@ import io
 import ./scanner
 import ./stamping { Values }
 
-// What a file could lose, since a save puts a new file in its place.
-pub table Loss | message: Str {
-  special_mode | "saving it would drop its setuid, setgid or sticky bit"
-  capabilities | "saving it would drop its capabilities"
-  later_writes | "a program still has it open for writing"
+// What a file could lose, since a stamp changes its bytes and a save puts a new file in its place.
+pub table Loss   | message: Str {
+  zip_checksums  | "it's a zip archive, which a stamp would corrupt"
+  sqlite_indexes | "it's an SQLite database, which a stamp would corrupt"
+  special_mode   | "saving it would drop its setuid, setgid or sticky bit"
+  capabilities   | "saving it would drop its capabilities"
+  later_writes   | "a program still has it open for writing"
 }
 
 // Setuid, setgid and sticky. Setting them again after the save wouldn't be part of its one step,
@@ -29,7 +31,9 @@ fn has_capabilities(path: Path) -> Bool {
   names.any(name => name == "security.capability".bytes)
 }
 
-pub fn loss_from_saving(path: Path) -> Loss? {
+pub fn loss_from_saving(path: Path, contents: [u8]) -> Loss? {
+  if contents.starts_with("PK\x03\x04") { return :zip_checksums }
+  if contents.starts_with("SQLite format 3\0") { return :sqlite_indexes }
   if has_special_mode(path) { return :special_mode }
   if has_capabilities(path) { return :capabilities }
 
@@ -47,7 +51,7 @@ pub fn check_file(folder: Path, name: Str, path: Path, values: Values) -> Checke
   contents = seen.bytes else fail io.error(path, :missing)
   layout = scanner.find_stamps(grants.readable(folder), name, contents)
   stamped = stamping.stamp(contents, layout, values)
-  if not layout.ranges.is_empty() and loss_from_saving(path) is some(loss) { fail loss }
+  if not layout.ranges.is_empty() and loss_from_saving(path, contents) is some(loss) { fail loss }
 
   Checked { seen, layout, stamped }
 }

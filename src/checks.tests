@@ -1,6 +1,9 @@
 // These tests run the real main on files that it has to leave alone.
 import server/scenarios { CommandResult, run_command }
-import ./helpers { DiskScanner, Files, are_on_disk, stamp_all, stamp_one, with_files }
+import ./helpers {
+  DiskScanner, Files, are_on_disk, placeholder, stamp, stamp_all, stamp_one, with_files,
+  write_files,
+}
 import ./scanner { Scanner }
 
 with Scanner = DiskScanner {}
@@ -63,5 +66,22 @@ test "a value that doesn't fit is refused first, even in an archive" with scenar
     expect run_command(each("{stamp_one} old.jar", stamp_all))
       == CommandResult { exit_code: 1, stderr: "stamp: old.jar: refused: {reason}\n" }
     expect are_on_disk(files)
+  })
+}
+
+test "a file is stamped unless it has the whole of a signature, at its very start" with scenarios {
+  with_files([], () => {
+    signature = each("PK\x03\x04", "SQLite format 3\0")
+    var starts: List<Text> = ["x{signature}"]
+    for at in 0..signature.size {
+      starts.push(signature[..at])
+      starts.push("{signature[..at]}x{signature[at + 1..]}")
+    }
+
+    for start in starts {
+      write_files([("file", start + placeholder)])
+      expect run_command("{stamp_one} file").exit_code == 0
+      expect are_on_disk([("file", start + stamp)])
+    }
   })
 }

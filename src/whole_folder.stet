@@ -198,7 +198,7 @@ fn save_if_unchanged(folder: Path, name: Str, layout: Layout, values: Values) {
   if not layout.is_for(contents) { fail io.error(path, :changed) }
 
   stamped = stamping.stamp(contents, layout, values)
-  if checks.loss_from_saving(path) is some(loss) { fail loss }
+  if checks.loss_from_saving(path, contents) is some(loss) { fail loss }
 
   // A large file takes seconds to get this far, and the save would follow a link to a folder.
   fail_unless_regular(folder, name)
