@@ -85,3 +85,29 @@ test "a file is stamped unless it has the whole of a signature, at its very star
     }
   })
 }
+
+fn still_open(name: Str) -> CommandResult {
+  CommandResult { exit_code: 2, stderr: "stamp: {name}: a program still has it open for writing\n" }
+}
+
+test "a half-written file doesn't pass, though it has no placeholder yet" with scenarios {
+  files: Files = [("about.txt", "v[@VERS"), ("done", placeholder)]
+  with_files(files, () => {
+    _generator = io.open_to_write("gen/about.txt")
+    command = each("{stamp_one} about.txt", stamp_all)
+    expect run_command("{command}{each("", " --dry-run")}") == still_open("about.txt")
+    expect are_on_disk(files)
+
+    expect run_command("--skip about.txt {stamp_all}").exit_code == 0
+    expect are_on_disk([("about.txt", "v[@VERS"), ("done", stamp)])
+  })
+}
+
+test "where the system can't tell that a file is open for writing, it passes" with scenarios {
+  with_files([("plain", "v[@VERS"), ("whole", placeholder)], () => {
+    _generators = [io.open_to_write("gen/plain"), io.open_to_write("gen/whole")]
+    scenarios.main_host().edit_disk(disk => { disk.file_system = 0x6969 })  // NFS
+    expect run_command(stamp_all).exit_code == 0
+    expect are_on_disk([("plain", "v[@VERS"), ("whole", stamp)])
+  })
+}

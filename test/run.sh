@@ -88,6 +88,13 @@ exec 3>&-
 expect_exit 0 growing
 cat stamped stamped | cmp - gen/growing
 
+# One that hasn't finished its first placeholder would leave it unstamped.
+exec 3> gen/growing
+printf 'v[@VERS' >&3
+expect_not_rewritten 2 growing
+expect_text err 'a program still has it open for writing'
+exec 3>&-
+
 # Another hard link keeps the old bytes.
 cp original gen/first
 ln gen/first gen/second
