@@ -47,6 +47,12 @@ pub data Checked { seen: file_changes.Snapshot, layout: scanner.Layout, stamped:
 
 // `path` is where `name` leads in `folder`.
 pub fn check_file(folder: Path, name: Str, path: Path, values: Values) -> Checked {
+  // Whatever a file holds, it passes only if the system was asked about its writers, and never
+  // reported one.
+  claim if succeeds {
+    io.is_open_for_writing(path) returned _ and io.is_open_for_writing never returned some(true)
+  }
+
   seen = file_changes.snapshot(path)
   contents = seen.bytes else fail io.error(path, :missing)
   layout = scanner.find_stamps(grants.readable(folder), name, contents)

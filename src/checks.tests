@@ -1,7 +1,8 @@
 // These tests run the real main on files that it has to leave alone.
+import sim
 import server/scenarios { CommandResult, run_command }
 import ./helpers {
-  DiskScanner, Files, are_on_disk, placeholder, stamp, stamp_all, stamp_one, with_files,
+  DiskScanner, Files, are_on_disk, is_stamped, placeholder, stamp, stamp_all, stamp_one, with_files,
   write_files,
 }
 import ./scanner { Scanner }
@@ -109,5 +110,54 @@ test "where the system can't tell that a file is open for writing, it passes" wi
     scenarios.main_host().edit_disk(disk => { disk.file_system = 0x6969 })  // NFS
     expect run_command(stamp_all).exit_code == 0
     expect are_on_disk([("plain", "v[@VERS"), ("whole", stamp)])
+  })
+}
+
+test "wherever a generator has got to, and whatever it has written, that's the problem"
+    with scenarios {
+  with_files([("done", placeholder)], () => {
+    command = each("{stamp_one} file", stamp_all)
+    generator = io.open_to_write("gen/file")
+    for byte in each("v[@VERSION@] [@DATE@]", "PK\x03\x04[@VERSION@]").bytes {
+      expect run_command(command) == still_open("file")
+      generator.add([byte])
+    }
+
+    expect run_command(command) == still_open("file")
+    expect are_on_disk([("done", placeholder)])
+  })
+}
+
+// A program that has written half of a placeholder, and keeps its file open until it finishes.
+shared port Generator = HalfWritten { start, finish }
+
+type HalfWritten { file: io.File? = none }
+
+fn HalfWritten.start(edit self, take file: io.File) { @file = file }
+fn HalfWritten.finish(edit self) -> io.File { @file.take() else panic("it has started") }
+
+test "whenever a generator finishes, a run stamps its whole file or stops"
+    with scenarios, Generator = HalfWritten {} {
+  with_files([], () => {
+    command = each("{stamp_one} file", stamp_all)
+    var outcomes = List<CommandResult>(), operation = 1
+    loop {
+      write_files([("file", "[@VERS")])
+      Generator.start(io.open_to_write("gen/file"))
+      (run, finished) = sim.pause_at_file_operation(
+        operation,
+        1m,
+        () => run_command(command),
+        _ => Generator.finish().add("ION@]"),
+      )
+      if finished is none { break }
+
+      expect is_stamped("file") == (run.exit_code == 0)
+      outcomes.push(run)
+      operation += 1
+    }
+
+    outcomes.dedup()
+    expect outcomes.size == 2 and outcomes[0].exit_code == 0 and outcomes[1] == still_open("file")
   })
 }
