@@ -1,7 +1,9 @@
 # Notes
 
 ## Open questions
-None.
+- **What's the exit code for a file that's open for writing, and has a value that doesn't fit?**
+  It's 2, since the ticket gives 2 for any open file, and what's in one isn't final. In a zip archive
+  or an SQLite database that nobody has open, the refusal comes first, with 1.
 
 ## Rules that must always hold
 1. A stamped file has the same size as before, and every byte outside the reported ranges is
@@ -21,6 +23,7 @@ None.
 10. Nothing that's skipped or outside FOLDER ever changes. For skipped files, that doesn't hold
     against someone who rearranges FOLDER during a save.
 11. A file that begins as a zip archive or an SQLite database does is never changed.
+12. With `--all`, nothing is written if the checks find a file that's still being written.
 
 ## Other rules
 - A value replaces its whole placeholder, so a second run finds none, and the first run's values
@@ -49,7 +52,6 @@ None.
 - A stamped file loses its `security.ima` attribute, which was a hash of the old contents.
 - If the file changes between the command's read and the scanner's, the exit code is 2, even in a
   dry run, and nothing is saved.
-- If a file with placeholders is open for writing, the exit code is 2, even in a dry run.
 - A file with no placeholders isn't rewritten, so it keeps its modification time.
 - If the disk fails during the save, the exit code is 2 and the file may be the old one or the
   stamped one. Running the command again finishes the job.
@@ -63,7 +65,8 @@ With `--all`:
   parts and extra slashes are ignored, so a file's name may end with `/` too.
 - If a `--skip` is wrong, the run names each wrong one, and reads no file.
 - A file with a problem gets the one reason that a run on it alone would give. If it has
-  placeholders, it gets another line if it can't be written, and another if its folder can't.
+  placeholders and isn't open for writing, it gets another line if it can't be written, and another
+  if its folder can't.
 - No save is tried beforehand. The system is only asked whether each file and its folder can be
   written. So a few saves can still be denied partway: of a file whose group the user can't keep,
   and, in a sticky folder, of another user's file or of one with a second hard link.

@@ -87,6 +87,9 @@ the stamps, those files, and all that were scanned.
 to FOLDER, matches whole names and has no wildcards. It's exit code 2 if PATH is absolute, has a
 `..` part, names nothing below FOLDER, or is or goes through a link.
 
+A file that's open for writing is a problem, with or without placeholders. So a log that's kept open
+in FOLDER needs `--skip`, and so does a file there that this command's output is sent to.
+
 Every file is checked before any is written, even in a dry run. It's also a problem if a folder
 can't be listed, or if you can't write a file that has placeholders, or its folder. If there are
 problems, nothing is written and standard error names them all. The exit code is then 1 if they're
@@ -107,6 +110,8 @@ These hold whatever Python answers. A range is where Python says that a placehol
   zero bytes for `nul`, or spaces if there's no `--pad`. So a file isn't saved if a value doesn't
   fit: if it's too long for a range, or leaves a gap that CHAR can't fill exactly.
 - A file isn't saved if what was read from it begins as a zip archive or an SQLite database does.
+- A file passes its checks only if the system was asked whether it's open for writing, and didn't
+  say that it is. That holds whether or not it has placeholders.
 - No run that exits with 1 has tried to save.
 - A dry run saves nothing, and saving is the command's only way to change a file.
 
@@ -143,7 +148,7 @@ read and save the files. Nor do they say that a run succeeds, or that it never c
   a control character. These are checked on every run.
 - That a stamped file keeps its permissions, and that one with capabilities or with a setuid, setgid
   or sticky bit is left alone.
-- That a file that a program still has open for writing is left alone.
+- That the system does notice a file that's open for writing, and that it's asked at the right times.
 - That a kill, a power cut or a failing disk leaves the old file or the stamped one, and that two
   runs on one FILE act as if one came after the other, unless one fails because the file changed.
 - With `--all`: the order of the files, that a folder that can't be listed is a problem, when a
@@ -155,9 +160,10 @@ read and save the files. Nor do they say that a run succeeds, or that it never c
 - That Python can't change a file, or read the files beside the folder. Its sandbox enforces that as
   it runs.
 
-Stamp a file only after its generator has finished. A file that a program has open for writing isn't
-stamped, but only Linux can tell that, on a local disk, to root or the file's owner. A write during
-a run is noticed up to the save's last check. If a writer gets past both checks, whatever it then
+Stamp a file only after its generator has finished. A file that a program has open for writing is
+exit code 2, even in a dry run or if it has no placeholders yet. But only Linux can tell that, on a
+local disk, to root or the file's owner, and elsewhere the file passes. A write to a file with
+placeholders is noticed up to the save's last check. If a writer gets past both checks, whatever it then
 writes through that open file is lost. Don't rearrange FOLDER during a run either: if a
 file's folder becomes a link during that file's save, an identical file that it leads to in FOLDER
 can be stamped in its place, even a skipped one.

@@ -31,14 +31,15 @@ fn has_capabilities(path: Path) -> Bool {
   names.any(name => name == "security.capability".bytes)
 }
 
+// Where the system can't tell, it's up to the user to wait for the generator.
+fn has_writer(path: Path) -> Bool { io.is_open_for_writing(path) else false }
+
 pub fn loss_from_saving(path: Path, contents: [u8]) -> Loss? {
   if contents.starts_with("PK\x03\x04") { return :zip_checksums }
   if contents.starts_with("SQLite format 3\0") { return :sqlite_indexes }
   if has_special_mode(path) { return :special_mode }
   if has_capabilities(path) { return :capabilities }
-
-  // Where the system can't tell, it's up to the user to wait for the generator.
-  if io.is_open_for_writing(path) else false { return :later_writes }
+  if has_writer(path) { return :later_writes }
   none
 }
 
@@ -53,7 +54,11 @@ pub fn check_file(folder: Path, name: Str, path: Path, values: Values) -> Checke
     io.is_open_for_writing(path) returned _ and io.is_open_for_writing never returned some(true)
   }
 
+  // A generator may finish during the read, or start during it, so this asks on both sides.
+  if has_writer(path) { fail Loss.later_writes }
   seen = file_changes.snapshot(path)
+  if has_writer(path) { fail Loss.later_writes }
+
   contents = seen.bytes else fail io.error(path, :missing)
   layout = scanner.find_stamps(grants.readable(folder), name, contents)
   stamped = stamping.stamp(contents, layout, values)

@@ -1,4 +1,5 @@
 // These tests run the real main on files that it has to leave alone.
+import file_details
 import sim
 import server/scenarios { CommandResult, run_command }
 import ./helpers {
@@ -104,6 +105,14 @@ test "a half-written file doesn't pass, though it has no placeholder yet" with s
   })
 }
 
+test "a log that's kept open gets one line, even if its folder can't be written" with scenarios {
+  with_files([("log", "")], () => {
+    _logger = io.open_to_write("gen/log")
+    file_details.chmod("gen", 0o555)
+    expect run_command(stamp_all) == still_open("log")
+  })
+}
+
 test "where the system can't tell that a file is open for writing, it passes" with scenarios {
   with_files([("plain", "v[@VERS"), ("whole", placeholder)], () => {
     _generators = [io.open_to_write("gen/plain"), io.open_to_write("gen/whole")]
@@ -150,10 +159,9 @@ test "whenever a generator finishes, a run stamps its whole file or stops"
         () => run_command(command),
         _ => Generator.finish().add("ION@]"),
       )
-      if finished is none { break }
-
       expect is_stamped("file") == (run.exit_code == 0)
       outcomes.push(run)
+      if finished is none { break }
       operation += 1
     }
 

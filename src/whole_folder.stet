@@ -125,12 +125,13 @@ fn check(folder: Path, name: Str, values: Values) -> Verdict {
   }
 
   layout = check_alone(folder, name, values) catch failure {
-    // The first three are failures of a file that has placeholders, so it has to be writable too.
+    // A file that's known to have placeholders has to be writable too.
     return :failed(match failure {
       stamping.TooLong(e) =>
         [Problem.too_long(name, e.range, values)] + write_problems(folder, name)
       stamping.UnevenGap(e) =>
         [Problem.uneven_gap(name, e.range, values)] + write_problems(folder, name)
+      checks.Loss(loss) if loss is :later_writes => [Problem { name, reason: loss.message }]
       checks.Loss(loss) => [Problem { name, reason: loss.message }] + write_problems(folder, name)
       scanner.ScanError(e) => [Problem.of_scan(name, e)]
       io.Error(e) => [Problem.of_io(name, e)]

@@ -425,7 +425,6 @@ test "whenever someone meddles, a run finishes, writes nothing or stops there" w
     }
 
     expect outcomes.keys().sorted() == match meddling {
-      :rewrite => ["finished", "stopped there"]
       // A save follows a link to a folder that appears during that save, within FOLDER.
       :link_folder_to_skipped => ["finished", "nothing written", "stopped there", "wrong file"]
       else => ["finished", "nothing written", "stopped there"]
