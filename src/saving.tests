@@ -4,8 +4,8 @@ import io
 import sim
 import server/scenarios { CommandResult, run_command }
 import ./helpers {
-  DiskScanner, Files, are_on_disk, lines_of, placeholder, stamp, stamp_all, stamp_one, with_files,
-  write_files,
+  DiskScanner, Files, are_on_disk, is_stamped, lines_of, placeholder, stamp, stamp_all, stamp_one,
+  with_files, write_files,
 }
 import ./scanner { Scanner }
 
@@ -50,5 +50,58 @@ test "a chmod or a chown during a save stops the run there" with scenarios {
 
     expect run == CommandResult { exit_code: 2, stdout, stderr: permissions_error }
     expect are_on_disk([("b", stamp), ("c", placeholder)])
+  })
+}
+
+table Change | mode: Int | user: Int? | group: Int? {
+  private    | 0o600     | none       | none
+  executable | 0o755     | none       | none
+  setuid     | 0o4644    | none       | none
+  new_owner  | 0o644     | 7          | none
+  new_group  | 0o644     | none       | 7
+}
+
+fn become(user: Int) {
+  scenarios.main_host().edit_disk(disk => { disk.user = user })
+}
+
+// Root changes gen/b, while `stamper` runs the command.
+fn Change.apply(self, stamper: Int) -> Bool {
+  become(0)
+  file_details.chown("gen/b", @user, @group)
+  file_details.chmod("gen/b", @mode)
+  become(stamper)
+  true
+}
+
+fn Change.was_kept(self, stamper: Int) -> Bool {
+  file = file_details.metadata("gen/b", follow: false) else panic("the file is gone")
+  (file.mode, file.user, file.group) == (@mode, @user else stamper, @group else 0)
+}
+
+test "whenever a file's permissions change, it keeps them or the run says that they changed"
+    with scenarios {
+  with_files([], () => {
+    command = each("{stamp_one} b", "{stamp_all}")
+    change = each(Change.all)
+    stamper = each(0, 5)
+    become(stamper)
+    var outcomes = List<Str>(), operation = 1
+    while run_with_pause(command, operation, () => change.apply(stamper)) is some(run) {
+      is_reported = run.exit_code == 2 and run.stderr == permissions_error and not is_stamped("c")
+      outcomes.push(
+        if change.was_kept(stamper) { "kept" } else if is_reported { "reported" } else { "undone" }
+      )
+      operation += 1
+    }
+
+    // A save gives the file to a user who isn't root, as it does if a chown precedes the run.
+    outcomes.dedup()
+    expect outcomes
+      == if stamper != 0 and change is :new_owner | :new_group {
+        ["undone", "reported", "kept"]
+      } else {
+        ["kept", "reported", "kept"]
+      }
   })
 }
