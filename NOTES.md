@@ -24,6 +24,7 @@
     against someone who rearranges FOLDER during a save.
 11. A file that begins as a zip archive or an SQLite database does is never changed.
 12. With `--all`, nothing is written if the checks find a file that's still being written.
+13. A run never succeeds having undone a change of a file's mode, owner or group.
 
 ## Other rules
 - A value replaces its whole placeholder, so a second run finds none, and the first run's values
@@ -48,7 +49,9 @@
   link.
 - A stamped file keeps its permissions, and the user needs to be able to write it and its folder. A
   dry run checks that only with `--all`.
-- Another user's file becomes yours when you stamp it, unless you're root.
+- Another user's file becomes yours when you stamp it, unless you're root. For rule 13, a chown that
+  comes before that file's check counts as one before the run.
+- A chmod just after a save may also be reported as a change of permissions, though it's kept.
 - A stamped file loses its `security.ima` attribute, which was a hash of the old contents.
 - If the file changes between the command's read and the scanner's, the exit code is 2, even in a
   dry run, and nothing is saved.

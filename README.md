@@ -96,7 +96,7 @@ problems, nothing is written and standard error names them all. The exit code is
 all refusals, and otherwise 2.
 
 If a save fails, or its file has changed since it was checked, the run stops there with exit code 2.
-It prints the lines of the files already saved, and no total. Run it again to finish the job.
+It prints the lines of the files before that one, and no total. Run it again to finish the job.
 
 ## What's proved
 These hold whatever Python answers. A range is where Python says that a placeholder is.
@@ -148,6 +148,7 @@ read and save the files. Nor do they say that a run succeeds, or that it never c
   a control character. These are checked on every run.
 - That a stamped file keeps its permissions, and that one with capabilities or with a setuid, setgid
   or sticky bit is left alone.
+- That a chmod or a chown during a run is either kept or reported.
 - That the system does notice a file that's open for writing, and that it's asked at the right times.
 - That a kill, a power cut or a failing disk leaves the old file or the stamped one, and that two
   runs on one FILE act as if one came after the other, unless one fails because the file changed.
@@ -167,6 +168,11 @@ placeholders is noticed up to the save's last check. If a writer gets past both 
 writes through that open file is lost. Don't rearrange FOLDER during a run either: if a
 file's folder becomes a link during that file's save, an identical file that it leads to in FOLDER
 can be stamped in its place, even a skipped one.
+
+A save copies a file's permissions when it begins, so a chmod or a chown during it is lost. The run
+then stops with exit code 2, and says that the file's permissions changed. That file is stamped, so
+set them again yourself: a second run won't. A save doesn't notice a change to just an ACL or another
+attribute, or a file with the same bytes that's moved into its place.
 
 One file at a time is held in memory, which takes about three times its size. Each stamp takes 100
 bytes more, and with `--all`, each name in the folder takes about 200.

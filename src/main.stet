@@ -15,6 +15,7 @@ import time
 import ./checks { Checked }
 import ./problem { Problem, report_error }
 import ./report
+import ./saving
 import ./scanner
 import ./skips
 import ./stamping { Values }
@@ -164,13 +165,13 @@ fn stamp_file(folder: Path, name: Str, values: Values, is_dry_run: Bool) -> Text
     fail Unreachable {}
   }
 
-  Checked { seen, layout, stamped } = checks.check_file(folder, name, path, values)
+  Checked { seen, owners, layout, stamped } = checks.check_file(folder, name, path, values)
   if not is_dry_run {
     if layout.ranges.is_empty() {
       // An interrupted run may have stamped the file without making that last through a power cut.
       io.sync_parent(path)
     } else {
-      seen.replace_if_unchanged(path, stamped)
+      saving.save(path, seen, stamped, owners)
     }
   }
 

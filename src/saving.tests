@@ -22,6 +22,25 @@ fn run_with_pause(command: Str, operation: Int, f: concurrent fn() -> Bool) -> C
   if acted == true { run } else { none }
 }
 
+// Calls `f` at the first of a run's file operations at which `is_time` is true.
+fn run_with_pause_once(
+  command: Str,
+  is_time: concurrent fn() -> Bool fails io.Error,
+  f: concurrent fn(),
+) -> CommandResult {
+  var operation = 1
+  loop {
+    paused = run_with_pause(command, operation, () => {
+      if not is_time() { return false }
+      f()
+      true
+    })
+
+    if paused is some(run) { return run }
+    operation += 1
+  }
+}
+
 fn is_saving_b() -> Bool {
   io.list("gen").any(entry => entry.name.starts_with(".b.") and entry.stat.size > 0)
 }
@@ -33,20 +52,11 @@ test "a chmod or a chown during a save stops the run there" with scenarios {
   with_files([], () => {
     (command, stdout) = each(("{stamp_one} b", ""), ("{stamp_all}", lines_of("a")))
     is_chmod = each(true, false)
-    var operation = 0, run: CommandResult? = none
-    while run is none {
-      operation += 1
-      run = run_with_pause(command, operation, () => {
-        if not is_saving_b() { return false }
-        if is_chmod {
-          file_details.chmod("gen/b", 0o600)
-        } else {
-          file_details.chown("gen/b", 7, 7)
-        }
-
-        true
-      })
-    }
+    run = run_with_pause_once(command, is_saving_b, () => if is_chmod {
+      file_details.chmod("gen/b", 0o600)
+    } else {
+      file_details.chown("gen/b", 7, 7)
+    })
 
     expect run == CommandResult { exit_code: 2, stdout, stderr: permissions_error }
     expect are_on_disk([("b", stamp), ("c", placeholder)])
@@ -103,5 +113,38 @@ test "whenever a file's permissions change, it keeps them or the run says that t
       } else {
         ["kept", "reported", "kept"]
       }
+  })
+}
+
+test "a chown after a file's check is reported, if the user's save can't keep it" with scenarios {
+  with_files([], () => {
+    become(5)
+    run = run_with_pause_once(
+      stamp_all,
+      () => is_stamped("a"),
+      () => { _ = Change.new_owner.apply(5) },
+    )
+    expect run == CommandResult { exit_code: 2, stdout: lines_of("a"), stderr: permissions_error }
+  })
+}
+
+test "a save that gives a colleague's file to the user has undone no change" with scenarios {
+  with_files(three_files, () => {
+    _ = each(Change.new_owner, Change.new_group).apply(5)
+    expect run_command(each("{stamp_one} b", "{stamp_all}")).exit_code == 0
+    expect is_stamped("b")
+  })
+}
+
+// The save copied a passing change, so the old file is as it was and only the new one shows it.
+test "a change that's reversed during a save is lost too" with scenarios {
+  with_files(three_files, () => {
+    file = checks.metadata_at("gen/b")
+    owners = Owners.of(file)
+    expect not loses_a_change([owners, owners], file, file)
+    expect loses_a_change([owners, owners], file, Metadata { ..file, mode: 0o666 })
+
+    passing = Metadata { ..file, user: 7 }
+    expect loses_a_change([owners, Owners.of(passing)], file, passing)
   })
 }

@@ -3,10 +3,11 @@ import file_changes
 import io
 import system
 import unix { FileInfo }
-import ./checks
+import ./checks { Checked, Owners }
 import ./listing
 import ./problem { Problem }
 import ./report
+import ./saving
 import ./scanner { Layout }
 import ./skips
 import ./stamping { Values }
@@ -16,7 +17,7 @@ pub data Outcome { report: Text = "", problems: List<Problem> = [] }
 
 // A file that has placeholders, and passed its checks. Its contents aren't kept, so that memory
 // doesn't grow with the folder's size.
-data Pending { name: Text, layout: Layout }
+data Pending { name: Text, owners: Owners, layout: Layout }
 
 spec fn was_scanned(name: Str, layout: Layout) -> Bool {
   scanner.gave(name, layout) and any scanner.find_stamps(_, scanned, _) returned found {
@@ -75,7 +76,9 @@ pub fn stamp_folder(folder: Path, skip_paths: [Text], values: Values, is_dry_run
     }
 
     match check(folder, name, values) {
-      :passed(layout) => if not layout.ranges.is_empty() { pending.push(Pending { name, layout }) }
+      :passed(owners, layout) => if not layout.ranges.is_empty() {
+        pending.push(Pending { name, owners, layout })
+      }
       :failed(reasons) => problems.extend(reasons)
     }
   }
@@ -112,11 +115,11 @@ fn fail_unless_regular(folder: Path, name: Str) {
   if stat.kind is not :file { fail top.error(name, :changed) }
 }
 
-type Verdict = passed(Layout) | failed(List<Problem>)
+type Verdict = passed(Owners, Layout) | failed(List<Problem>)
 
 fn check(folder: Path, name: Str, values: Values) -> Verdict {
   claim match result {
-    :passed(layout) => was_scanned(name, layout)
+    :passed(_, layout) => was_scanned(name, layout)
       and no_check_failed()
       and any checks.check_file(_, checked_name, _, _) returned checked {
         checked_name == name and checked.layout == layout
@@ -124,7 +127,7 @@ fn check(folder: Path, name: Str, values: Values) -> Verdict {
     :failed(problems) => not problems.is_empty()
   }
 
-  layout = check_alone(folder, name, values) catch failure {
+  Checked { owners, layout, .. } = check_alone(folder, name, values) catch failure {
     // A file that's known to have placeholders has to be writable too.
     return :failed(match failure {
       stamping.TooLong(e) =>
@@ -138,14 +141,14 @@ fn check(folder: Path, name: Str, values: Values) -> Verdict {
     })
   }
 
-  if layout.ranges.is_empty() { return :passed(layout) }
+  if layout.ranges.is_empty() { return :passed(owners, layout) }
   problems = write_problems(folder, name)
-  if problems.is_empty() { :passed(layout) } else { :failed(problems) }
+  if problems.is_empty() { :passed(owners, layout) } else { :failed(problems) }
 }
 
-fn check_alone(folder: Path, name: Str, values: Values) -> Layout {
+fn check_alone(folder: Path, name: Str, values: Values) -> Checked {
   fail_unless_regular(folder, name)
-  checks.check_file(folder, name, path_of(folder, name), values).layout
+  checks.check_file(folder, name, path_of(folder, name), values)
 }
 
 // A run on one file leaves this to its save. Where the system can't be asked, so does this one.
@@ -179,7 +182,7 @@ fn save(folder: Path, file: Pending, values: Values) -> Problem? {
   claim if result is some(problem) { not problem.is_refusal } else { was_saved(folder, file.name) }
 
   name = file.name
-  save_if_unchanged(folder, name, file.layout, values) catch failure {
+  save_if_unchanged(folder, file, values) catch failure {
     return match failure {
       stamping.TooLong(_) | stamping.UnevenGap(_) =>
         panic("these values fitted these ranges when the file was checked")
@@ -191,7 +194,8 @@ fn save(folder: Path, file: Pending, values: Values) -> Problem? {
   none
 }
 
-fn save_if_unchanged(folder: Path, name: Str, layout: Layout, values: Values) {
+fn save_if_unchanged(folder: Path, file: Pending, values: Values) {
+  Pending { name, owners, layout } = file
   path = path_of(folder, name)
   fail_unless_regular(folder, name)
   seen = file_changes.snapshot(path)
@@ -203,5 +207,5 @@ fn save_if_unchanged(folder: Path, name: Str, layout: Layout, values: Values) {
 
   // A large file takes seconds to get this far, and the save would follow a link to a folder.
   fail_unless_regular(folder, name)
-  seen.replace_if_unchanged(path, stamped)
+  saving.save(path, seen, stamped, owners)
 }
