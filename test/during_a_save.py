@@ -61,3 +61,18 @@ for change in changes:
         assert (exit_code, report) == (2, lines), (exit_code, report, errors)
         assert errors.startswith(b"stamp: b: its permissions changed"), errors
         assert "c" not in stamped("r1")
+
+
+def link_to(folder):
+    os.symlink(folder, "next")
+    os.replace("next", "cur")
+
+
+# FOLDER is switched to another release with the same files. Only that save may reach the twin.
+for which, lines in [("b", b""), ("--all", LINES_OF_A)]:
+    create("r2")
+    link_to("r1")
+    exit_code, report, errors = run_with_change(["cur", which], lambda: link_to("r2"))
+    assert exit_code == 2 and errors.startswith(b"stamp: cur: FOLDER changed"), (exit_code, errors)
+    assert report.startswith(lines) and "c" not in stamped("r1"), report
+    assert stamped("r2") in ([], ["b"]), stamped("r2")
