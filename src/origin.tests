@@ -16,38 +16,94 @@ fn create_release(folder: Str) {
   for name in names { scenarios.write_file("{folder}/{name}", placeholder) }
 }
 
-fn stamped_in(folder: Str) -> Text {
-  names.filter(name => scenarios.read_file("{folder}/{name}") == stamp).join("")
+fn stamped_in(folder: Path) -> Text {
+  names.filter(name => io.read_text("{folder}/{name}") == stamp).join("")
 }
 
 const switched = "stamp: gen: FOLDER changed during the run\n"
 
+// How gen/ comes to be another folder. Afterward the first release is r1 and the second is r2.
+type Switch = link | rename
+
+fn Switch.prepare(self) {
+  for folder in ["gen", "r1", "r2"] { io.remove_tree("./{folder}") }
+  create_release("r2")
+  match self {
+    :link => {
+      create_release("r1")
+      file_details.make_symlink("r1", "gen")
+    }
+    :rename => create_release("gen")
+  }
+}
+
+fn Switch.apply(self) {
+  match self {
+    :link => {
+      io.remove("gen")
+      file_details.make_symlink("r2", "gen")
+    }
+    :rename => {
+      io.rename("gen", "r1")
+      io.rename("r2", "gen")
+    }
+  }
+}
+
+// A run that FOLDER was switched under, and the files that were stamped then and at its end.
+data Switching { run: CommandResult, before: Text, in_first: Text, in_second: Text }
+
+// Returns a run for each file operation that the switch can come just before.
+fn Switch.try_everywhere(self, command: Str) -> List<Switching> {
+  var runs = List<Switching>()
+  loop {
+    @prepare()
+    (run, stamped) = sim.pause_at_file_operation(
+      runs.size + 1,
+      1m,
+      () => run_command(command),
+      _ => {
+        so_far = stamped_in("gen")
+        @apply()
+        so_far
+      },
+    )
+
+    before = stamped else return runs
+    runs.push(Switching { run, before, in_first: stamped_in("r1"), in_second: stamped_in("gen") })
+  }
+}
+
 test "a link that's switched after the first save stops the run there" with scenarios {
   with_files([], () => {
-    var operation = 0, was_switched = false, run = CommandResult {}
-    while not was_switched {
-      operation += 1
-      io.remove("gen")
-      create_release("r1")
-      create_release("r2")
-      file_details.make_symlink("r1", "gen")
-      (result, acted) = sim.pause_at_file_operation(
-        operation,
-        1m,
-        () => run_command(stamp_all),
-        _ => {
-          if stamped_in("r1") != "a" { return false }
-          io.remove("gen")
-          file_details.make_symlink("r2", "gen")
-          true
-        },
-      )
+    run = CommandResult { exit_code: 2, stdout: lines_of("a"), stderr: switched }
+    expect Switch.link.try_everywhere(stamp_all).first_where(each => each.before == "a")
+      == Switching { run, before: "a", in_first: "a", in_second: "" }
+  })
+}
 
-      run = result
-      was_switched = acted else panic("the run never saved a")
-    }
+fn Switching.outcome(self, wanted: Str) -> Text {
+  if @run.exit_code == 0 and @in_first == "" and @in_second == wanted { return "came before" }
+  if @run.exit_code == 0 and @in_first == wanted and @in_second == "" { return "came after" }
 
-    expect (stamped_in("r1"), stamped_in("r2")) == ("a", "")
-    expect run == CommandResult { exit_code: 2, stdout: lines_of("a"), stderr: switched }
+  says_so = @run.exit_code == 2 and @run.stderr.starts_with("stamp: gen: FOLDER changed")
+  reports_first = @run.stdout == @in_first.char_list().map(name => lines_of("{name}")).join("")
+  is_prompt = wanted.starts_with(@in_first + @in_second)
+    and @in_first.size + @in_second.size <= @before.size + 1
+  names_twin = @in_second == "" or @run.stderr.contains("while {@in_second} was being saved")
+  if says_so and reports_first and is_prompt and names_twin {
+    "stopped"
+  } else {
+    "exit code {@run.exit_code}, with {@in_first} and {@in_second}: {@run.stderr}"
+  }
+}
+
+test "whenever FOLDER is switched, a run stamps all of one release, or stops and says why"
+    with scenarios {
+  with_files([], () => {
+    (command, wanted) = each(("{stamp_all}", "abc"), ("{stamp_one} b", "b"))
+    var outcomes = each(Switch.all).try_everywhere(command).map(run => run.outcome(wanted))
+    outcomes.dedup()
+    expect outcomes == ["came before", "stopped", "came after"]
   })
 }
