@@ -25,6 +25,8 @@
 11. A file that begins as a zip archive or an SQLite database does is never changed.
 12. With `--all`, nothing is written if the checks find a file that's still being written.
 13. A run never succeeds having undone a change of a file's mode, owner or group.
+14. A run that succeeds has saved only in the folder that FOLDER led to when it began. A save during
+    which FOLDER is switched may reach that file's twin, despite rules 7 and 10, but the run fails.
 
 ## Other rules
 - A value replaces its whole placeholder, so a second run finds none, and the first run's values
@@ -55,6 +57,8 @@
 - A stamped file loses its `security.ima` attribute, which was a hash of the old contents.
 - If the file changes between the command's read and the scanner's, the exit code is 2, even in a
   dry run, and nothing is saved.
+- If FOLDER changes before the checks end, that's the only problem named, even in a dry run. A
+  change after the last save needn't stop a run from succeeding.
 - A file with no placeholders isn't rewritten, so it keeps its modification time.
 - If the disk fails during the save, the exit code is 2 and the file may be the old one or the
   stamped one. Running the command again finishes the job.

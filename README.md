@@ -148,7 +148,8 @@ read and save the files. Nor do they say that a run succeeds, or that it never c
   a control character. These are checked on every run.
 - That a stamped file keeps its permissions, and that one with capabilities or with a setuid, setgid
   or sticky bit is left alone.
-- That a chmod or a chown during a run is either kept or reported.
+- That a chmod or a chown during a run is either kept or reported, and that a run whose FOLDER is
+  switched stamps only the first folder, or fails. The proofs compare paths, and not where they lead.
 - That the system does notice a file that's open for writing, and that it's asked at the right times.
 - That a kill, a power cut or a failing disk leaves the old file or the stamped one, and that two
   runs on one FILE act as if one came after the other, unless one fails because the file changed.
@@ -168,6 +169,12 @@ placeholders is noticed up to the save's last check. If a writer gets past both 
 writes through that open file is lost. Don't rearrange FOLDER during a run either: if a
 file's folder becomes a link during that file's save, an identical file that it leads to in FOLDER
 can be stamped in its place, even a skipped one.
+
+If FOLDER itself comes to lead elsewhere, because a link is switched or it's renamed and replaced,
+the run stops before its next save with exit code 2, and says that FOLDER changed. A switch during a
+save can still reach that one file's twin: a file with the same name and bytes in the new folder may
+be stamped instead. The run then fails, and names the file. A switch isn't noticed if it's both made
+and reversed while `--all` lists the files, and nor is a subfolder that's replaced by its twin.
 
 A save copies a file's permissions when it begins, so a chmod or a chown during it is lost. The run
 then stops with exit code 2, and says that the file's permissions changed. That file is stamped, so

@@ -13,6 +13,7 @@ import sha256
 import system
 import time
 import ./checks { Checked }
+import ./origin { Origin, Switched }
 import ./problem { Problem, report_error }
 import ./report
 import ./saving
@@ -165,13 +166,20 @@ fn stamp_file(folder: Path, name: Str, values: Values, is_dry_run: Bool) -> Text
     fail Unreachable {}
   }
 
-  Checked { seen, owners, layout, stamped } = checks.check_file(folder, name, path, values)
+  origin = Origin.look_up(folder)
+  checked = checks.check_file(folder, name, path, values) catch scanner.ScanError(e) {
+    // The scanner's sandbox denies it the files of another folder.
+    origin.fail_if_switched()
+    fail e
+  }
+
+  Checked { seen, owners, layout, stamped } = checked
   if not is_dry_run {
     if layout.ranges.is_empty() {
       // An interrupted run may have stamped the file without making that last through a power cut.
       io.sync_parent(path)
     } else {
-      saving.save(path, seen, stamped, owners)
+      saving.save(origin, name, path, seen, stamped, owners)
     }
   }
 
@@ -255,6 +263,7 @@ fn main() -> u8 {
       Unreachable(_) =>
         report_error(2, name, "it's outside {options.folder.text()}, or access is denied")
       checks.Loss(loss) => report_error(2, name, loss.message)
+      Switched(e) => Problem.of_switch(e).log()
       io.Error(e) => report_io_error(e)
     }
   }
@@ -263,8 +272,11 @@ fn main() -> u8 {
 }
 
 fn run_on_folder(folder: Path, skip_paths: [Text], values: Values, is_dry_run: Bool) -> u8 {
-  outcome = whole_folder.stamp_folder(folder, skip_paths, values, is_dry_run) catch e {
-    return report_io_error(e)
+  outcome = whole_folder.stamp_folder(folder, skip_paths, values, is_dry_run) catch failure {
+    return match failure {
+      Switched(e) => Problem.of_switch(e).log()
+      io.Error(e) => report_io_error(e)
+    }
   }
 
   name = folder.display()

@@ -87,7 +87,10 @@ fn Switching.outcome(self, wanted: Str) -> Text {
   if @run.exit_code == 0 and @in_first == wanted and @in_second == "" { return "came after" }
 
   says_so = @run.exit_code == 2 and @run.stderr.starts_with("stamp: gen: FOLDER changed")
-  reports_first = @run.stdout == @in_first.char_list().map(name => lines_of("{name}")).join("")
+
+  // A run on one FILE prints no report if it fails.
+  reported = if wanted.size == 1 { "" } else { @in_first }
+  reports_first = @run.stdout == reported.char_list().map(name => lines_of("{name}")).join("")
   is_prompt = wanted.starts_with(@in_first + @in_second)
     and @in_first.size + @in_second.size <= @before.size + 1
   names_twin = @in_second == "" or @run.stderr.contains("while {@in_second} was being saved")
@@ -105,5 +108,31 @@ test "whenever FOLDER is switched, a run stamps all of one release, or stops and
     var outcomes = each(Switch.all).try_everywhere(command).map(run => run.outcome(wanted))
     outcomes.dedup()
     expect outcomes == ["came before", "stopped", "came after"]
+  })
+}
+
+test "a switch to a release with other contents is named, and not its files" with scenarios {
+  with_files([], () => {
+    other = each("[@DATE@]", "plain")
+    var errors = List<Text>(), operation = 1
+    loop {
+      Switch.link.prepare()
+      io.remove("r2/a")
+      scenarios.write_file("r2/b", other)
+      (run, paused) = sim.pause_at_file_operation(
+        operation,
+        1m,
+        () => run_command(stamp_all),
+        _ => Switch.link.apply(),
+      )
+      if paused is none { break }
+
+      errors.push(run.stderr.cut_text(" changed").0)
+      operation += 1
+    }
+
+    // The first runs began after the switch, and the last had finished.
+    errors.dedup()
+    expect errors[1..] == ["stamp: gen: FOLDER", ""]
   })
 }

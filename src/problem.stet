@@ -1,6 +1,7 @@
 // Why a file can't be stamped, in words for the person who runs the command.
 import io
 import system
+import ./origin { Switched }
 import ./report
 import ./scanner { Range, ScanError }
 import ./stamping { Values }
@@ -29,6 +30,15 @@ pub fn Problem.of_scan(name: Str, error: ScanError) -> Problem {
 
 pub fn Problem.of_io(name: Str, error: io.Error) -> Problem {
   Problem { name, reason: "{error.reason}" }
+}
+
+pub fn Problem.of_switch(switched: Switched) -> Problem {
+  when = match switched.saving {
+    none => "during the run"
+    some(name) => "while {name} was being saved, so that may be stamped in either folder"
+  }
+
+  Problem { name: switched.folder, reason: "FOLDER changed {when}" }
 }
 
 // Prints it to standard error, and returns its exit code.

@@ -5,6 +5,7 @@ import system
 import unix { FileInfo }
 import ./checks { Checked, Owners }
 import ./listing
+import ./origin { Origin, Switched }
 import ./problem { Problem }
 import ./report
 import ./saving
@@ -56,7 +57,10 @@ pub fn stamp_folder(folder: Path, skip_paths: [Text], values: Values, is_dry_run
       }
   }
 
-  found = listing.list_files(folder, skip_paths)
+  origin = Origin.open(folder)
+  found = origin.watch(() => listing.list_files(folder, skip_paths))
+  origin.fail_if_switched()
+
   var pending = List<Pending>(), problems = copy found.problems
   for at, name in found.files {
     invariant every file in pending {
@@ -83,17 +87,19 @@ pub fn stamp_folder(folder: Path, skip_paths: [Text], values: Values, is_dry_run
     }
   }
 
+  // After a switch, any problems are only its effects.
+  origin.fail_if_switched()
   if not problems.is_empty() {
     return Outcome { problems: problems.sorted_by(each => system.raw_name_bytes(each.name)) }
   }
 
-  if not is_dry_run { sync_folders(folder, found.files) }
+  if not is_dry_run { origin.watch(() => sync_folders(folder, found.files)) }
 
   var lines = ""
   for at, file in pending {
     invariant is_dry_run or every done in pending[..at] { was_saved(folder, done.name) }
 
-    if not is_dry_run and save(folder, file, values) is some(failure) {
+    if not is_dry_run and save(origin, folder, file, values) is some(failure) {
       return Outcome { report: lines, problems: [failure] }
     }
 
@@ -178,15 +184,16 @@ fn sync_folders(folder: Path, files: [Text]) {
   }
 }
 
-fn save(folder: Path, file: Pending, values: Values) -> Problem? {
+fn save(origin: Origin, folder: Path, file: Pending, values: Values) -> Problem? {
   claim if result is some(problem) { not problem.is_refusal } else { was_saved(folder, file.name) }
 
   name = file.name
-  save_if_unchanged(folder, file, values) catch failure {
+  origin.watch(() => save_if_unchanged(origin, folder, file, values)) catch failure {
     return match failure {
       stamping.TooLong(_) | stamping.UnevenGap(_) =>
         panic("these values fitted these ranges when the file was checked")
       checks.Loss(loss) => Problem { name, reason: loss.message }
+      Switched(e) => Problem.of_switch(e)
       io.Error(e) => Problem.of_io(name, e)
     }
   }
@@ -194,7 +201,7 @@ fn save(folder: Path, file: Pending, values: Values) -> Problem? {
   none
 }
 
-fn save_if_unchanged(folder: Path, file: Pending, values: Values) {
+fn save_if_unchanged(origin: Origin, folder: Path, file: Pending, values: Values) {
   Pending { name, owners, layout } = file
   path = path_of(folder, name)
   fail_unless_regular(folder, name)
@@ -207,5 +214,5 @@ fn save_if_unchanged(folder: Path, file: Pending, values: Values) {
 
   // A large file takes seconds to get this far, and the save would follow a link to a folder.
   fail_unless_regular(folder, name)
-  saving.save(path, seen, stamped, owners)
+  saving.save(origin, name, path, seen, stamped, owners)
 }

@@ -46,7 +46,9 @@ def run_with_change(arguments, change):
             run.send_signal(signal.SIGCONT)
             report, errors = run.communicate(timeout=120)
         if was_in_time:
-            return run.returncode, report, errors
+            # A development build may add a hint about the time for which it was stopped.
+            lines = [line for line in errors.splitlines() if line.startswith(b"stamp: ")]
+            return run.returncode, report, b"\n".join(lines)
     raise AssertionError("the save was always over too soon")
 
 
