@@ -80,6 +80,28 @@ test "a file that's missing or outside the folder is an error" with scenarios {
   })
 }
 
+test "a mistake in FILE is reported with FILE as it was typed" with scenarios {
+  with_tool(() => {
+    (name, reason) = each(
+      ("build.toml/", "it isn't a folder"),
+      ("build.toml/x", "it isn't a folder"),
+      ("nosub/../build.toml", "no such file or folder"),
+    )
+    expect run_command("{release} {name}")
+      == CommandResult { exit_code: 2, stderr: "stamp: {name}: {reason}\n" }
+    expect is_untouched()
+  })
+}
+
+test "a FOLDER that's missing or isn't a folder is named itself" with scenarios {
+  with_tool(() => {
+    (folder, reason) = each(("nosuch", "no such file or folder"), (build_path, "it isn't a folder"))
+    which = each("build.toml", "build.toml/x", "nosub/../build.toml", "--all")
+    expect run_command("{release.replace("testdata/out", folder)} {which}")
+      == CommandResult { exit_code: 2, stderr: "stamp: {folder}: {reason}\n" }
+  })
+}
+
 test "a value that's missing or malformed is an error" with scenarios {
   with_tool(() => {
     (good, bad) = each(
