@@ -93,6 +93,26 @@ test "a mistake in FILE is reported with FILE as it was typed" with scenarios {
   })
 }
 
+test "however a wrong FILE is spelled, its message has that spelling and doesn't blame FOLDER"
+    with scenarios {
+  with_tool(() => {
+    io.make_folders("testdata/out/sub")
+    file_details.make_symlink("nosuch", "testdata/out/dangling")
+    file_details.make_symlink("circle", "testdata/out/circle")
+    parts = ["plain.txt", "sub", "nosuch", "dangling", "circle", ".", "..", ""]
+    first = parts[each(0..parts.size)]
+    names = [copy first] + parts.flat_map(second => ["{first}/{second}", "{first}/{second}/nosuch"])
+    for name in names {
+      run = run_command("{release} '{name}'")
+      if run.stdout == "{name}: no placeholders\n" { continue }
+
+      expect run.exit_code == 2
+      expect run.stderr.starts_with("stamp: {name}: ")
+        or run.stderr.starts_with("stamp: testdata/out/{name}: ")
+    }
+  })
+}
+
 test "a FOLDER that's missing or isn't a folder is named itself" with scenarios {
   with_tool(() => {
     (folder, reason) = each(("nosuch", "no such file or folder"), (build_path, "it isn't a folder"))
