@@ -49,6 +49,8 @@
 - A bad range means a bug in the scanner, so a call stack is printed before the refusal.
 - FILE can't be absolute or lead out of FOLDER. A link that stays inside is followed, and remains a
   link.
+- The message for a mistake in FILE has FILE as it was typed. FOLDER is named alone only if it's the
+  one at fault.
 - A stamped file keeps its permissions, and the user needs to be able to write it and its folder. A
   dry run checks that only with `--all`.
 - Another user's file becomes yours when you stamp it, unless you're root. For rule 13, a chown that

@@ -264,7 +264,7 @@ fn main() -> u8 {
         report_error(2, name, "it's outside {options.folder.text()}, or access is denied")
       checks.Loss(loss) => report_error(2, name, loss.message)
       Switched(e) => Problem.of_switch(e).log()
-      io.Error(e) => report_io_error(e)
+      io.Error(e) => report_file_error(options.folder.path(), name, e)
     }
   }
 
@@ -291,6 +291,21 @@ fn run_on_folder(folder: Path, skip_paths: [Text], values: Values, is_dry_run: B
   var exit_code: u8 = 1
   for problem in outcome.problems { exit_code = max(exit_code, problem.log()) }
   exit_code
+}
+
+// An error has the path that FILE led to, or only FOLDER's if it led nowhere. Where that hides a
+// mistake in FILE, this names FILE instead.
+fn report_file_error(folder: Path, name: Str, error: io.Error) -> u8 {
+  is_mistake = error.reason is :missing | :not_folder | :is_folder | :not_file | :invalid
+  has_name = error.path != folder.display() and error.path.ends_with("/{name}")
+  if not is_mistake or has_name { return report_io_error(error) }
+
+  stat = io.stat(folder) catch _ { return report_io_error(error) }
+  if stat?.kind == :folder {
+    report_error(2, name, "{error.reason}")
+  } else {
+    report_io_error(error)
+  }
 }
 
 fn report_io_error(error: io.Error) -> u8 {
