@@ -149,8 +149,9 @@ read and save the files. Nor do they say that a run succeeds, or that it never c
 - That a stamped file keeps its permissions, and that one with capabilities or with a setuid, setgid
   or sticky bit is left alone.
 - That a chmod or a chown during a run is either kept or reported, and that a run whose FOLDER is
-  switched stamps only the first folder, or fails. The proofs compare paths, and not where they lead.
-- That the system does notice a file that's open for writing, and that it's asked at the right times.
+  switched either stamps only the first folder or fails. The proofs compare paths, and not where
+  they lead.
+- That the system notices a file that's open for writing, and is asked at the right times.
 - That a kill, a power cut or a failing disk leaves the old file or the stamped one, and that two
   runs on one FILE act as if one came after the other, unless one fails because the file changed.
 - With `--all`: the order of the files, that a folder that can't be listed is a problem, when a
@@ -162,13 +163,15 @@ read and save the files. Nor do they say that a run succeeds, or that it never c
 - That Python can't change a file, or read the files beside the folder. Its sandbox enforces that as
   it runs.
 
-Stamp a file only after its generator has finished. A file that a program has open for writing is
+## Changes during a run
+Stamp a file only after its generator has finished. A file that a program has open for writing gives
 exit code 2, even in a dry run or if it has no placeholders yet. But only Linux can tell that, on a
 local disk, to root or the file's owner, and elsewhere the file passes. A write to a file with
-placeholders is noticed up to the save's last check. If a writer gets past both checks, whatever it then
-writes through that open file is lost. Don't rearrange FOLDER during a run either: if a
-file's folder becomes a link during that file's save, an identical file that it leads to in FOLDER
-can be stamped in its place, even a skipped one.
+placeholders is noticed up to the save's last check. If a writer gets past these checks, whatever it
+then writes through that open file is lost.
+
+Don't rearrange FOLDER during a run either. If a file's folder becomes a link during that file's
+save, an identical file that it leads to in FOLDER can be stamped in its place, even a skipped one.
 
 If FOLDER itself comes to lead elsewhere, because a link is switched or it's renamed and replaced,
 the run stops before its next save with exit code 2, and says that FOLDER changed. A switch during a
@@ -181,5 +184,6 @@ then stops with exit code 2, and says that the file's permissions changed. That 
 set them again yourself: a second run won't. A save doesn't notice a change to just an ACL or another
 attribute, or a file with the same bytes that's moved into its place.
 
-One file at a time is held in memory, which takes about three times its size. Each stamp takes 100
-bytes more, and with `--all`, each name in the folder takes about 200.
+## Memory
+One file at a time is held in memory, which takes about three times its size. Each stamp takes about
+300 bytes more, counting Python's process. With `--all`, each name in the folder takes about 200.
