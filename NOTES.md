@@ -2,8 +2,8 @@
 
 ## Open questions
 - **What's the exit code for a file that's open for writing, and has a value that doesn't fit?**
-  It's 2, since the ticket gives 2 for any open file, and what's in one isn't final. In a zip archive
-  or an SQLite database that nobody has open, the refusal comes first, with 1.
+  It's 2, since the ticket gives 2 for any open file, and what's in one isn't final. In a zip
+  archive or an SQLite database that nobody has open, the refusal comes first, with 1.
 
 ## Rules that must always hold
 1. A stamped file has the same size as before, and every byte outside the reported ranges is

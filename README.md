@@ -185,5 +185,6 @@ set them again yourself: a second run won't. A save doesn't notice a change to j
 attribute, or a file with the same bytes that's moved into its place.
 
 ## Memory
-One file at a time is held in memory, which takes about three times its size. Each stamp takes about
-300 bytes more, counting Python's process. With `--all`, each name in the folder takes about 200.
+One file at a time is held in memory, which takes about three times its size. Each stamp takes
+about 300 bytes more, counting Python's process. With `--all`, each name in the folder takes about
+200.
