@@ -1,10 +1,5 @@
 # Notes
 
-## Open questions
-- **What's the exit code for a file that's open for writing, and has a value that doesn't fit?**
-  It's 2, since the ticket gives 2 for any open file, and what's in one isn't final. In a zip
-  archive or an SQLite database that nobody has open, the refusal comes first, with 1.
-
 ## Rules that must always hold
 1. A stamped file has the same size as before, and every byte outside the reported ranges is
    unchanged.
@@ -17,16 +12,15 @@
 5. A file is never left half stamped, whatever fails.
 6. The scanner can't change any file.
 7. The ranges come from the same file, with the same contents, as the one that's saved.
-8. With `--all`, nothing is written unless every file has passed its checks.
-9. With `--all`, each file ends up untouched, or exactly as a run on it alone would leave it,
-   padding included.
-10. Nothing that's skipped or outside FOLDER ever changes. For skipped files, that doesn't hold
-    against someone who rearranges FOLDER during a save.
+8. With `--all`, nothing is written unless every file has passed its checks, and a file that's found
+   to be still being written doesn't pass.
+9. With `--all`, each file ends up untouched, or exactly as a run on it alone would leave it.
+10. Nothing that's skipped or outside FOLDER ever changes, and a run that succeeds has saved only in
+    the folder that FOLDER led to when it began. There's one exception, to this rule and to rule 7.
+    If FOLDER is rearranged or switched during a save, that save may reach its file's twin, in a
+    skipped folder or in the new FOLDER. After a switch, that run fails.
 11. A file that begins as a zip archive or an SQLite database does is never changed.
-12. With `--all`, nothing is written if the checks find a file that's still being written.
-13. A run never succeeds having undone a change of a file's mode, owner or group.
-14. A run that succeeds has saved only in the folder that FOLDER led to when it began. A save during
-    which FOLDER is switched may reach that file's twin, despite rules 7 and 10, but the run fails.
+12. A run never succeeds having undone a change of a file's mode, owner or group.
 
 ## Other rules
 - A value replaces its whole placeholder, so a second run finds none, and the first run's values
@@ -42,6 +36,8 @@
   as it is, with no escaping for the file's own syntax.
 - For `--pad`, the control characters are U+0000 to U+001F and U+007F to U+009F. So CHAR may be a
   direction mark or a line separator, which a version or a commit can't have.
+- A file that's open for writing gives exit code 2, even if a value doesn't fit, since what's in it
+  isn't final.
 - A refusal names the first placeholder that's too short for its value. Only if there's none does it
   name the first that CHAR can't fill exactly.
 - Placeholders are found only as ASCII bytes, so those in UTF-16 text aren't.
@@ -53,7 +49,7 @@
   one at fault.
 - A stamped file keeps its permissions, and the user needs to be able to write it and its folder. A
   dry run checks that only with `--all`.
-- Another user's file becomes yours when you stamp it, unless you're root. For rule 13, a chown that
+- Another user's file becomes yours when you stamp it, unless you're root. For rule 12, a chown that
   comes before that file's check counts as one before the run.
 - A chmod just after a save may also be reported as a change of permissions, though it's kept.
 - A stamped file loses its `security.ima` attribute, which was a hash of the old contents.
