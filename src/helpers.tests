@@ -1,5 +1,4 @@
-// For tests that run the real main on the folder gen/ of a simulated machine. The real Python can't
-// see that machine's disk, so a stand-in scans it.
+// What the tests share. Most of them run the real main on the folder gen/ of a simulated machine.
 import glue
 import grants
 import io
@@ -8,13 +7,13 @@ import server/scenarios { read_file, write_file }
 import ./main
 import ./scanner { Digest, Kind, Range, Scanner }
 
-pub data DiskScanner {}
+// Stands in for the real Python, which can't see the simulated machine's disk.
+pub data DiskScanner { folder: Path = "gen" }
 
 pub DiskScanner is Scanner {
   fn scan(self, _folder: grants.Readable, name: Str, size: Size, digest: Digest) -> List<Range>
       fails glue.LibraryError {
-    folder: Path = "gen"
-    path = folder.inside(name) else panic("the command has read this file")
+    path = @folder.inside(name) else panic("the command has read this file")
     found = io.open(path).read_exact(0, size) catch e { fail glue.LibraryError { message: "{e}" } }
 
     contents = found else fail glue.LibraryError { message: "the file changed" }
@@ -31,6 +30,16 @@ pub DiskScanner is Scanner {
     }
 
     ranges
+  }
+}
+
+// Always reports these ranges, whatever the file holds.
+pub data FakeScanner { ranges: List<Range> }
+
+pub FakeScanner is Scanner {
+  fn scan(self, _folder: grants.Readable, _name: Str, _size: Size, _digest: Digest) -> List<Range>
+      fails glue.LibraryError {
+    @ranges
   }
 }
 

@@ -3,10 +3,10 @@
 import crc
 import file_details
 import glue
-import sha256
 import sim
 import server/scenarios { CommandResult, read_file, run_command, start_command, write_file }
-import ./scanner { Digest, Range, Scanner }
+import ./helpers { DiskScanner, FakeScanner }
+import ./scanner { Range, Scanner }
 
 const build_file: [u8] = embed "../testdata/out/build.toml"
 const plain_file: [u8] = embed "../testdata/out/plain.txt"
@@ -260,23 +260,13 @@ test "a lost report has its own exit code, since the file was stamped" with scen
   })
 }
 
-// Always reports these ranges, whatever the file holds.
-type FaultyScanner { ranges: List<Range> }
-
-FaultyScanner is Scanner {
-  fn scan(self, _folder: grants.Readable, _name: Str, _size: Size, _digest: Digest) -> List<Range>
-      fails glue.LibraryError {
-    @ranges
-  }
-}
-
 test "a range that overlaps or overruns refuses the whole file" with scenarios {
   sim.allow_panics(1)
   ranges: List<Range> = [
     Range { start: 11, length: 12, kind: :version },
     Range { start: each(22, build_file.size - 11), length: 12, kind: :commit },
   ]
-  with Scanner = FaultyScanner { ranges } {
+  with Scanner = FakeScanner { ranges } {
     with_tool(() => {
       refused = run_command("{release} build.toml")
       expect refused.exit_code == 1 and refused.stdout == ""
@@ -286,35 +276,11 @@ test "a range that overlaps or overruns refuses the whole file" with scenarios {
   }
 }
 
-// Stands in for Python where the file changes during a test, since it reads the simulated disk.
-// It only knows build.toml and its placeholders.
-type DiskScanner {}
-
-DiskScanner is Scanner {
-  fn scan(self, _folder: grants.Readable, _name: Str, size: Size, digest: Digest) -> List<Range>
-      fails glue.LibraryError {
-    found = io.open(build_path).read_exact(0, size) catch e {
-      fail glue.LibraryError { message: "{e}" }
-    }
-
-    contents = found else fail glue.LibraryError { message: "the file changed" }
-    if sha256.sha256(contents) != digest { fail glue.LibraryError { message: "the file changed" } }
-
-    placeholders: List<(Str, scanner.Kind)> = [
-      ("[@VERSION_@]", :version),
-      ("[@DATE__@]", :date),
-      ("[@COMMIT__@]", :commit),
-    ]
-    placeholders.filter_map(((text, kind)) => Range {
-      start: try contents.find_bytes(text),
-      length: text.size,
-      kind,
-    })
-  }
-}
+// The file changes during the next tests, so their scanner has to read the simulated disk.
+fn disk_scanner() -> DiskScanner { DiskScanner { folder: "testdata/out" } }
 
 test "whatever fails, the file is stamped whole or not at all"
-    with scenarios, Scanner = DiskScanner {} {
+    with scenarios, Scanner = disk_scanner() {
   with_tool(() => scenarios.check_all_or_nothing("{release} build.toml"))
 }
 
@@ -326,7 +292,7 @@ table Concurrent | options: Str {
 
 fn Concurrent.command(self) -> Text { "{release.replace("--version 1.2.3", @options)} build.toml" }
 
-test "two runs at once act as if one ran after the other" with scenarios, Scanner = DiskScanner {} {
+test "two runs at once act as if one ran after the other" with scenarios, Scanner = disk_scanner() {
   first = each(Concurrent.all)
   second = each(Concurrent.all)
   with_tool(() => scenarios.check_concurrent(first.command(), second.command(), busy: ["changed"]))
@@ -360,7 +326,7 @@ fn regenerate_at(operation: Int, change: fn(Str) -> Text) -> Str {
 }
 
 test "a file that's generated again during a run is noticed, up to the save"
-    with scenarios, Scanner = DiskScanner {} {
+    with scenarios, Scanner = disk_scanner() {
   with_tool(() => {
     keeps_size = each(false, true)
     var outcomes = List<Str>()
@@ -379,7 +345,7 @@ test "a file that's generated again during a run is noticed, up to the save"
 }
 
 test "wherever a generator has got to, a run loses none of its output"
-    with scenarios, Scanner = DiskScanner {} {
+    with scenarios, Scanner = disk_scanner() {
   with_tool(() => {
     keeps_file_open = each(false, true)
     for written in 0..=build_file.size {

@@ -1,4 +1,5 @@
 import sim
+import ./helpers { FakeScanner }
 
 const build_file: [u8] = embed "../testdata/out/build.toml"
 const plain_file: [u8] = embed "../testdata/out/plain.txt"
@@ -38,15 +39,6 @@ test "a file in which any one byte has changed since it was read isn't scanned" 
 test "an exception in Python is a failure" { expect ranges_in("missing", "") fails :failed(_) }
 
 // The real module never reports a bad range, so these tests use a scanner that does.
-
-type FakeScanner { ranges: List<Range> }
-
-FakeScanner is Scanner {
-  fn scan(self, _folder: grants.Readable, _name: Str, _size: Size, _digest: Digest) -> List<Range>
-      fails glue.LibraryError {
-    @ranges
-  }
-}
 
 fn check_answer(spans: [(Int, Int)], size: Size) -> List<Range> {
   ranges = spans.map(((start, length)) => Range { start, length, kind: :date })
