@@ -1,10 +1,9 @@
 // These tests run the real main on files that it has to leave alone.
 import file_details
-import sim
 import server/scenarios { CommandResult, run_command }
 import ./helpers {
-  DiskScanner, Files, are_on_disk, is_stamped, placeholder, stamp, stamp_all, stamp_one, with_files,
-  write_files,
+  DiskScanner, Files, are_on_disk, is_stamped, meddle_at_each_step, placeholder, stamp, stamp_all,
+  stamp_one, with_files, write_files,
 }
 import ./scanner { Scanner }
 
@@ -149,21 +148,23 @@ test "whenever a generator finishes, a run stamps its whole file or stops"
     with scenarios, Generator = HalfWritten {} {
   with_files([], () => {
     command = each("{stamp_one} file", stamp_all)
-    var outcomes = List<CommandResult>(), operation = 1
-    loop {
-      write_files([("file", "[@VERS")])
-      Generator.start(io.open_to_write("gen/file"))
-      (run, finished) = sim.pause_at_file_operation(
-        operation,
-        1m,
-        () => run_command(command),
-        _ => Generator.finish().add("ION@]"),
-      )
-      expect is_stamped("file") == (run.exit_code == 0)
-      outcomes.push(run)
-      if finished is none { break }
-      operation += 1
-    }
+    var outcomes = List<CommandResult>()
+    meddle_at_each_step(
+      command,
+      prepare: () => {
+        write_files([("file", "[@VERS")])
+        Generator.start(io.open_to_write("gen/file"))
+      },
+      meddle: () => Generator.finish().add("ION@]"),
+      check: (run, _) => {
+        expect is_stamped("file") == (run.exit_code == 0)
+        outcomes.push(run)
+      },
+    )
+
+    // The last generator that was started hasn't finished, so it outlasts this whole run.
+    outcomes.push(run_command(command))
+    expect not is_stamped("file")
 
     outcomes.dedup()
     expect outcomes.size == 2 and outcomes[0].exit_code == 0 and outcomes[1] == still_open("file")

@@ -3,7 +3,8 @@ import glue
 import grants
 import io
 import sha256
-import server/scenarios { read_file, write_file }
+import sim
+import server/scenarios { CommandResult, read_file, run_command, write_file }
 import ./main
 import ./scanner { Digest, Kind, Range, Scanner }
 
@@ -62,6 +63,11 @@ pub fn write_files(files: Files) {
   for (name, text) in files { write_file("gen/{name}", text) }
 }
 
+pub fn start_afresh(files: Files) {
+  io.remove_tree("gen")
+  write_files(files)
+}
+
 pub fn are_on_disk(files: Files) -> Bool {
   files.all(((name, text)) => read_file("gen/{name}") == text)
 }
@@ -73,4 +79,55 @@ pub fn is_stamped(name: Str) -> Bool { read_file("gen/{name}") == stamp }
 
 pub fn lines_of(name: Str) -> Text {
   "{name}: version at byte 0, length 11: 1.4.0\n{name}: 1 stamp\n"
+}
+
+// Runs `command`, and calls `meddle` just before one of its file operations. Returns the run and
+// what `meddle` returned, or none if the run didn't have that many.
+fn run_with_pause<T: Owned>(
+  command: Str,
+  operation: Int,
+  meddle: concurrent fn() -> T,
+) -> (CommandResult, T)? {
+  (run, meddled) =
+    sim.pause_at_file_operation(operation, 1m, () => run_command(command), _ => meddle())
+  (run, try meddled)
+}
+
+// Runs `command` once for each of its file operations, and calls `meddle` just before that one.
+// `prepare` comes before each run, and `check` after it, with what `meddle` returned.
+pub fn meddle_at_each_step<T: Owned>(
+  command: Str,
+  prepare: fn(),
+  meddle: concurrent fn() -> T,
+  check: fn(CommandResult, T),
+) {
+  var operation = 1
+  loop {
+    prepare()
+    (run, meddled) = run_with_pause(command, operation, meddle) else return
+    check(run, meddled)
+    operation += 1
+  }
+}
+
+// Returns a run of `command` on `files`, in which `meddle` came just before the first file
+// operation at which `is_time` was true. The test fails if there's no such moment.
+pub fn meddle_when(
+  command: Str,
+  files: Files,
+  is_time: concurrent fn() -> Bool fails io.Error,
+  meddle: concurrent fn(),
+) -> CommandResult {
+  var operation = 1
+  loop {
+    start_afresh(files)
+    (run, was_time) = run_with_pause(command, operation, () => {
+      if not is_time() { return false }
+      meddle()
+      true
+    }) else panic("the run ended before it was time to meddle")
+
+    if was_time { return run }
+    operation += 1
+  }
 }

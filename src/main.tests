@@ -5,7 +5,7 @@ import file_details
 import glue
 import sim
 import server/scenarios { CommandResult, read_file, run_command, start_command, write_file }
-import ./helpers { DiskScanner, FakeScanner }
+import ./helpers { DiskScanner, FakeScanner, meddle_at_each_step }
 import ./scanner { Range, Scanner }
 
 const build_file: [u8] = embed "../testdata/out/build.toml"
@@ -298,26 +298,22 @@ test "two runs at once act as if one ran after the other" with scenarios, Scanne
   with_tool(() => scenarios.check_concurrent(first.command(), second.command(), busy: ["changed"]))
 }
 
-fn with_extra_line(file: Str) -> Text { "{file}debug = false\n" }
+// How a file that's generated again differs. Putting its line ending first moves every placeholder,
+// and keeps the file's size.
+type Revision = extra_line | line_ending_first
 
-// Moves every placeholder, and keeps the file's size.
-fn with_line_ending_first(file: Str) -> Text { "\n{file.trim_suffix("\n")}" }
+fn Revision.applied_to(self, file: Str) -> Text {
+  match self {
+    :extra_line => "{file}debug = false\n"
+    :line_ending_first => "\n{file.trim_suffix("\n")}"
+  }
+}
 
-// Generates the file again just before one of a run's file operations, and says what came of it.
-fn regenerate_at(operation: Int, change: fn(Str) -> Text) -> Str {
-  regenerated = change(build_file.utf8_lossy())
-  write_file(build_path, build_file)
-  (run, written) = sim.pause_at_file_operation(
-    operation,
-    1m,
-    () => run_command("{release} build.toml"),
-    _ => write_file(build_path, regenerated),
-  )
-  if written is none { return "never reached" }
-
+fn Revision.outcome(self, run: CommandResult) -> Str {
+  regenerated = @applied_to(build_file.utf8_lossy())
   contents = read_file(build_path) else panic("the file is gone")
   match run.exit_code {
-    0 if contents == change(stamped_file) => "stamped"
+    0 if contents == @applied_to(stamped_file) => "stamped"
     2 if contents == regenerated => "noticed"
     0 if contents == stamped_file => "lost"
     0 if contents == regenerated => "came after"
@@ -328,19 +324,18 @@ fn regenerate_at(operation: Int, change: fn(Str) -> Text) -> Str {
 test "a file that's generated again during a run is noticed, up to the save"
     with scenarios, Scanner = disk_scanner() {
   with_tool(() => {
-    keeps_size = each(false, true)
-    var outcomes = List<Str>()
-    for operation in 1..=40 {
-      outcomes.push(regenerate_at(operation, file => if keeps_size {
-        with_line_ending_first(file)
-      } else {
-        with_extra_line(file)
-      }))
-    }
+    revision = each(Revision.all)
+    var outcomes = List<Text>()
+    meddle_at_each_step(
+      "{release} build.toml",
+      prepare: () => write_file(build_path, build_file),
+      meddle: () => write_file(build_path, revision.applied_to(build_file.utf8_lossy())),
+      check: (run, _) => outcomes.push(revision.outcome(run)),
+    )
 
     // No check can see a write that comes between the save's last look and its rename.
     outcomes.dedup()
-    expect outcomes == ["stamped", "noticed", "lost", "came after", "never reached"]
+    expect outcomes == ["stamped", "noticed", "lost", "came after"]
   })
 }
 

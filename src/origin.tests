@@ -1,10 +1,9 @@
 // These tests run the real main while FOLDER is switched from one release to its twin.
 import file_details
 import io
-import sim
-import server/scenarios { CommandResult, run_command }
+import server/scenarios { CommandResult }
 import ./helpers {
-  DiskScanner, Files, lines_of, placeholder, stamp, stamp_all, stamp_one, with_files,
+  DiskScanner, lines_of, meddle_at_each_step, placeholder, stamp, stamp_all, stamp_one, with_files,
 }
 import ./scanner { Scanner }
 
@@ -56,22 +55,20 @@ data Switching { run: CommandResult, before: Text, in_first: Text, in_second: Te
 // Returns a run for each file operation that the switch can come just before.
 fn Switch.try_everywhere(self, command: Str) -> List<Switching> {
   var runs = List<Switching>()
-  loop {
-    @prepare()
-    (run, stamped) = sim.pause_at_file_operation(
-      runs.size + 1,
-      1m,
-      () => run_command(command),
-      _ => {
-        so_far = stamped_in("gen")
-        @apply()
-        so_far
-      },
-    )
+  meddle_at_each_step(
+    command,
+    prepare: () => @prepare(),
+    meddle: () => {
+      so_far = stamped_in("gen")
+      @apply()
+      so_far
+    },
+    check: (run, before) => {
+      runs.push(Switching { run, before, in_first: stamped_in("r1"), in_second: stamped_in("gen") })
+    },
+  )
 
-    before = stamped else return runs
-    runs.push(Switching { run, before, in_first: stamped_in("r1"), in_second: stamped_in("gen") })
-  }
+  runs
 }
 
 test "a link that's switched after the first save stops the run there" with scenarios {
@@ -114,22 +111,17 @@ test "whenever FOLDER is switched, a run stamps all of one release, or stops and
 test "a switch to a release with other contents is named, and not its files" with scenarios {
   with_files([], () => {
     other = each("[@DATE@]", "plain")
-    var errors = List<Text>(), operation = 1
-    loop {
-      Switch.link.prepare()
-      io.remove("r2/a")
-      scenarios.write_file("r2/b", other)
-      (run, paused) = sim.pause_at_file_operation(
-        operation,
-        1m,
-        () => run_command(stamp_all),
-        _ => Switch.link.apply(),
-      )
-      if paused is none { break }
-
-      errors.push(run.stderr.cut_text(" changed").0)
-      operation += 1
-    }
+    var errors = List<Text>()
+    meddle_at_each_step(
+      stamp_all,
+      prepare: () => {
+        Switch.link.prepare()
+        io.remove("r2/a")
+        scenarios.write_file("r2/b", other)
+      },
+      meddle: () => Switch.link.apply(),
+      check: (run, _) => errors.push(run.stderr.cut_text(" changed").0),
+    )
 
     // The first runs began after the switch, and the last had finished.
     errors.dedup()

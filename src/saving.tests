@@ -1,45 +1,16 @@
 // These tests run the real main while someone changes the file or the folder that it's saving.
 import file_details
 import io
-import sim
 import server/scenarios { CommandResult, run_command }
 import ./helpers {
-  DiskScanner, Files, are_on_disk, is_stamped, lines_of, placeholder, stamp, stamp_all, stamp_one,
-  with_files, write_files,
+  DiskScanner, Files, are_on_disk, is_stamped, lines_of, meddle_at_each_step, meddle_when,
+  placeholder, stamp, stamp_all, stamp_one, start_afresh, with_files,
 }
 import ./scanner { Scanner }
 
 with Scanner = DiskScanner {}
 
 const three_files: Files = [("a", placeholder), ("b", placeholder), ("c", placeholder)]
-
-// Starts afresh, and calls `f` just before one of a run's file operations. Returns none if the run
-// didn't have that many, or if `f` returned false.
-fn run_with_pause(command: Str, operation: Int, f: concurrent fn() -> Bool) -> CommandResult? {
-  io.remove_tree("gen")
-  write_files(three_files)
-  (run, acted) = sim.pause_at_file_operation(operation, 1m, () => run_command(command), _ => f())
-  if acted == true { run } else { none }
-}
-
-// Calls `f` at the first of a run's file operations at which `is_time` is true.
-fn run_with_pause_once(
-  command: Str,
-  is_time: concurrent fn() -> Bool fails io.Error,
-  f: concurrent fn(),
-) -> CommandResult {
-  var operation = 1
-  loop {
-    paused = run_with_pause(command, operation, () => {
-      if not is_time() { return false }
-      f()
-      true
-    })
-
-    if paused is some(run) { return run }
-    operation += 1
-  }
-}
 
 fn is_saving_b() -> Bool {
   io.list("gen").any(entry => entry.name.starts_with(".b.") and entry.stat.size > 0)
@@ -52,7 +23,7 @@ test "a chmod or a chown during a save stops the run there" with scenarios {
   with_files([], () => {
     (command, stdout) = each(("{stamp_one} b", ""), ("{stamp_all}", lines_of("a")))
     is_chmod = each(true, false)
-    run = run_with_pause_once(command, is_saving_b, () => if is_chmod {
+    run = meddle_when(command, three_files, is_saving_b, () => if is_chmod {
       file_details.chmod("gen/b", 0o600)
     } else {
       file_details.chown("gen/b", 7, 7)
@@ -76,17 +47,21 @@ fn become(user: Int) {
 }
 
 // Root changes gen/b, while `stamper` runs the command.
-fn Change.apply(self, stamper: Int) -> Bool {
+fn Change.apply(self, stamper: Int) {
   become(0)
   file_details.chown("gen/b", @user, @group)
   file_details.chmod("gen/b", @mode)
   become(stamper)
-  true
 }
 
 fn Change.was_kept(self, stamper: Int) -> Bool {
   file = file_details.metadata("gen/b", follow: false) else panic("the file is gone")
   (file.mode, file.user, file.group) == (@mode, @user else stamper, @group else 0)
+}
+
+fn Change.outcome(self, run: CommandResult, stamper: Int) -> Str {
+  is_reported = run.exit_code == 2 and run.stderr == permissions_error and not is_stamped("c")
+  if @was_kept(stamper) { "kept" } else if is_reported { "reported" } else { "undone" }
 }
 
 test "whenever a file's permissions change, it keeps them or the run says that they changed"
@@ -96,14 +71,13 @@ test "whenever a file's permissions change, it keeps them or the run says that t
     change = each(Change.all)
     stamper = each(0, 5)
     become(stamper)
-    var outcomes = List<Str>(), operation = 1
-    while run_with_pause(command, operation, () => change.apply(stamper)) is some(run) {
-      is_reported = run.exit_code == 2 and run.stderr == permissions_error and not is_stamped("c")
-      outcomes.push(
-        if change.was_kept(stamper) { "kept" } else if is_reported { "reported" } else { "undone" }
-      )
-      operation += 1
-    }
+    var outcomes = List<Text>()
+    meddle_at_each_step(
+      command,
+      prepare: () => start_afresh(three_files),
+      meddle: () => change.apply(stamper),
+      check: (run, _) => outcomes.push(change.outcome(run, stamper)),
+    )
 
     // A save gives the file to a user who isn't root, as it does if a chown precedes the run.
     outcomes.dedup()
@@ -119,10 +93,11 @@ test "whenever a file's permissions change, it keeps them or the run says that t
 test "a chown after a file's check is reported, if the user's save can't keep it" with scenarios {
   with_files([], () => {
     become(5)
-    run = run_with_pause_once(
+    run = meddle_when(
       stamp_all,
+      three_files,
       () => is_stamped("a"),
-      () => { _ = Change.new_owner.apply(5) },
+      () => Change.new_owner.apply(5),
     )
     expect run == CommandResult { exit_code: 2, stdout: lines_of("a"), stderr: permissions_error }
   })
@@ -130,7 +105,7 @@ test "a chown after a file's check is reported, if the user's save can't keep it
 
 test "a save that gives a colleague's file to the user has undone no change" with scenarios {
   with_files(three_files, () => {
-    _ = each(Change.new_owner, Change.new_group).apply(5)
+    each(Change.new_owner, Change.new_group).apply(5)
     expect run_command(each("{stamp_one} b", "{stamp_all}")).exit_code == 0
     expect is_stamped("b")
   })

@@ -5,8 +5,8 @@ import glue
 import sim
 import server/scenarios { CommandResult, read_file, run_command, start_command, write_file }
 import ./helpers {
-  DiskScanner, Files, are_on_disk, dry_run_note, is_stamped, lines_of, placeholder, stamp,
-  stamp_all, stamp_one, with_files, write_files,
+  DiskScanner, Files, are_on_disk, dry_run_note, is_stamped, lines_of, meddle_at_each_step,
+  meddle_when, placeholder, stamp, stamp_all, stamp_one, start_afresh, with_files,
 }
 import ./scanner { Range, Scanner }
 
@@ -344,37 +344,14 @@ fn Meddling.apply(self) {
   }
 }
 
-// Starts afresh, and calls `f` just before one of a run's file operations. Returns none if the run
-// didn't have that many.
-fn run_with_pause(operation: Int, f: concurrent fn()) -> CommandResult? {
-  io.remove_tree("gen")
-  write_files(to_stamp + to_keep)
-  (run, paused) =
-    sim.pause_at_file_operation(operation, 1m, () => run_command(stamp_most), _ => f())
-  if paused is none { none } else { run }
-}
-
-// Calls `f` as soon as a run has saved a/file.
-fn run_with_pause_after_first_save(f: concurrent fn()) -> CommandResult {
-  var operation = 1
-  loop {
-    run = run_with_pause(operation, () => if is_stamped("a/file") {
-      write_file("was_paused", "")
-      f()
-    })
-
-    if read_file("was_paused") is not none { return run else panic("it was paused") }
-    expect run is not none
-    operation += 1
-  }
-}
+fn is_first_saved() -> Bool { is_stamped("a/file") }
 
 test "a file that's no longer what was checked stops the run there" with scenarios {
   with_files([], () => {
     meddling = each(Meddling.all)
     stderr = "stamp: b/file: {meddling.reason}\n"
-    expect run_with_pause_after_first_save(() => meddling.apply())
-      == CommandResult { exit_code: 2, stdout: lines_of("a/file"), stderr }
+    run = meddle_when(stamp_most, to_stamp + to_keep, is_first_saved, () => meddling.apply())
+    expect run == CommandResult { exit_code: 2, stdout: lines_of("a/file"), stderr }
     expect are_on_disk(to_keep + [("a/file", stamp), ("c/file", placeholder)])
   })
 }
@@ -382,8 +359,11 @@ test "a file that's no longer what was checked stops the run there" with scenari
 test "a save that fails stops the run there, and running it again finishes the job" with scenarios {
   with_files([], () => {
     stderr = "stamp: b/file: access is denied\n"
-    expect run_with_pause_after_first_save(() => file_details.chmod("gen/b", 0o555))
-      == CommandResult { exit_code: 2, stdout: lines_of("a/file"), stderr }
+    run = meddle_when(stamp_most, to_stamp + to_keep, is_first_saved, () => {
+      file_details.chmod("gen/b", 0o555)
+    })
+
+    expect run == CommandResult { exit_code: 2, stdout: lines_of("a/file"), stderr }
     expect are_on_disk([("a/file", stamp), ("b/file", placeholder), ("c/file", placeholder)])
 
     file_details.chmod("gen/b", 0o755)
@@ -418,11 +398,13 @@ fn outcome_of_meddling(run: CommandResult) -> Str {
 test "whenever someone meddles, a run finishes, writes nothing or stops there" with scenarios {
   with_files([], () => {
     meddling = each(Meddling.all)
-    var outcomes = Set<Text>(), operation = 1
-    while run_with_pause(operation, () => meddling.apply()) is some(run) {
-      outcomes.add(outcome_of_meddling(run))
-      operation += 1
-    }
+    var outcomes = Set<Text>()
+    meddle_at_each_step(
+      stamp_most,
+      prepare: () => start_afresh(to_stamp + to_keep),
+      meddle: () => meddling.apply(),
+      check: (run, _) => outcomes.add(outcome_of_meddling(run)),
+    )
 
     expect outcomes.keys().sorted() == match meddling {
       // A save follows a link to a folder that appears during that save, within FOLDER.
@@ -436,24 +418,25 @@ test "two runs at once leave each file as one of them reported it" with scenario
   set_time_limit(120s)
   with_files([], () => {
     other_run = each(stamp_most, "{stamp_most.replace("--skip keep --all ", "")} b/file")
-    var operation = 1
-    while run_with_pause(operation, () => {
-      write_file("other_report", run_command(other_run.replace("1.4.0", "2.0.0")).stdout)
-    }) is some(run) {
-      reports = run.stdout + (read_file("other_report") else panic("it ran"))
-      for (name, _) in to_stamp {
-        lines = reports.lines().filter(line => line.starts_with("{name}: version"))
-        text = read_file("gen/{name}") else panic("the file is gone")
-        if text == placeholder {
-          expect lines.is_empty() and run.exit_code == 2
-        } else {
-          expect lines == ["{name}: version at byte 0, length 11: {text.trim()}"]
+    meddle_at_each_step(
+      stamp_most,
+      prepare: () => start_afresh(to_stamp + to_keep),
+      meddle: () => run_command(other_run.replace("1.4.0", "2.0.0")).stdout,
+      check: (run, other_report) => {
+        reports = run.stdout + other_report
+        for (name, _) in to_stamp {
+          lines = reports.lines().filter(line => line.starts_with("{name}: version"))
+          text = read_file("gen/{name}") else panic("the file is gone")
+          if text == placeholder {
+            expect lines.is_empty() and run.exit_code == 2
+          } else {
+            expect lines == ["{name}: version at byte 0, length 11: {text.trim()}"]
+          }
         }
-      }
 
-      expect are_on_disk(to_keep)
-      operation += 1
-    }
+        expect are_on_disk(to_keep)
+      },
+    )
   })
 }
 
