@@ -13,7 +13,8 @@ const plain_file: [u8] = embed "../testdata/out/plain.txt"
 const image_file: [u8] = embed "../testdata/out/image.bin"
 const build_path = "testdata/out/build.toml"
 
-const release = "--version 1.2.3 --date 2027-01-07 --commit 0123456789ab testdata/out"
+// A command line that only lacks its FILE.
+const arguments = "--version 1.2.3 --date 2027-01-07 --commit 0123456789ab testdata/out"
 
 const stamped_file = """
   version = "1.2.3       "
@@ -39,14 +40,14 @@ fn is_untouched() -> Bool { scenarios.read_file_bytes(build_path) == build_file 
 
 test "a file is stamped, and each change is reported" with scenarios {
   with_tool(() => {
-    expect run_command("{release} build.toml") == CommandResult { stdout: build_report }
+    expect run_command("{arguments} build.toml") == CommandResult { stdout: build_report }
     expect read_file(build_path) == stamped_file
   })
 }
 
 test "a dry run shows the same report, and writes nothing" with scenarios {
   with_tool(() => {
-    expect run_command("--dry-run {release} build.toml")
+    expect run_command("--dry-run {arguments} build.toml")
       == CommandResult { stdout: build_report, stderr: "stamp: dry run, so nothing was written\n" }
     expect is_untouched()
   })
@@ -54,14 +55,14 @@ test "a dry run shows the same report, and writes nothing" with scenarios {
 
 test "a file with no placeholders isn't an error" with scenarios {
   with_tool(() => {
-    expect run_command("{release} plain.txt")
+    expect run_command("{arguments} plain.txt")
       == CommandResult { stdout: "plain.txt: no placeholders\n" }
   })
 }
 
 test "a value that's too long refuses the whole file, even in a dry run" with scenarios {
   with_tool(() => {
-    refused = run_command("{release.replace("9ab", "9abc")} build.toml{each("", " --dry-run")}")
+    refused = run_command("{arguments.replace("9ab", "9abc")} build.toml{each("", " --dry-run")}")
     reason = "the commit has 13 bytes, but its placeholder at byte 55 has 12"
     expect refused
       == CommandResult { exit_code: 1, stderr: "stamp: build.toml: refused: {reason}\n" }
@@ -71,10 +72,10 @@ test "a value that's too long refuses the whole file, even in a dry run" with sc
 
 test "a file that's missing or outside the folder is an error" with scenarios {
   with_tool(() => {
-    expect run_command("{release} x")
+    expect run_command("{arguments} x")
       == CommandResult { exit_code: 2, stderr: "stamp: testdata/out/x: no such file or folder\n" }
     outside = "stamp: ../out/build.toml: it's outside testdata/out, or access is denied\n"
-    expect run_command("{release} ../out/build.toml")
+    expect run_command("{arguments} ../out/build.toml")
       == CommandResult { exit_code: 2, stderr: outside }
     expect is_untouched()
   })
@@ -87,7 +88,7 @@ test "a mistake in FILE is reported with FILE as it was typed" with scenarios {
       ("build.toml/x", "it isn't a folder"),
       ("nosub/../build.toml", "no such file or folder"),
     )
-    expect run_command("{release} {name}")
+    expect run_command("{arguments} {name}")
       == CommandResult { exit_code: 2, stderr: "stamp: {name}: {reason}\n" }
     expect is_untouched()
   })
@@ -103,7 +104,7 @@ test "however a wrong FILE is spelled, its message has that spelling and doesn't
     first = parts[each(0..parts.size)]
     names = [copy first] + parts.flat_map(second => ["{first}/{second}", "{first}/{second}/nosuch"])
     for name in names {
-      run = run_command("{release} '{name}'")
+      run = run_command("{arguments} '{name}'")
       if run.stdout == "{name}: no placeholders\n" { continue }
 
       expect run.exit_code == 2
@@ -117,7 +118,7 @@ test "a FOLDER that's missing or isn't a folder is named itself" with scenarios 
   with_tool(() => {
     (folder, reason) = each(("nosuch", "no such file or folder"), (build_path, "it isn't a folder"))
     which = each("build.toml", "build.toml/x", "nosub/../build.toml", "--all")
-    expect run_command("{release.replace("testdata/out", folder)} {which}")
+    expect run_command("{arguments.replace("testdata/out", folder)} {which}")
       == CommandResult { exit_code: 2, stderr: "stamp: {folder}: {reason}\n" }
   })
 }
@@ -130,7 +131,7 @@ test "a value that's missing or malformed is an error" with scenarios {
       ("1.2.3", "1.2.3\x1b"),
       ("2027-01-07", "2027-02-30"),
     )
-    expect run_command("{release.replace(good, bad)} build.toml").exit_code == 2
+    expect run_command("{arguments.replace(good, bad)} build.toml").exit_code == 2
     expect is_untouched()
   })
 }
@@ -140,7 +141,7 @@ test "an absolute FILE is refused, even if it's in the folder" with scenarios {
     // The simulated machine's working folder is /here.
     name = each("/here/{build_path}", "/build.toml")
     outside = "stamp: {name}: it's outside testdata/out, or access is denied\n"
-    expect run_command("{release} {name}") == CommandResult { exit_code: 2, stderr: outside }
+    expect run_command("{arguments} {name}") == CommandResult { exit_code: 2, stderr: outside }
     expect is_untouched()
   })
 }
@@ -150,7 +151,7 @@ test "neither a version nor a commit can be empty or have a control character" w
     (option, good) = each(("--version", "1.2.3"), ("--commit", "0123456789ab"))
     bad = each("", "a\x1b", "\x01a", "a\x7fb", "a\u{85}")
     reason = if bad == "" { "can't be empty" } else { "has to be UTF-8 with no control characters" }
-    expect run_command("{release.replace("{option} {good}", "{option}={bad}")} build.toml")
+    expect run_command("{arguments.replace("{option} {good}", "{option}={bad}")} build.toml")
       == CommandResult { exit_code: 2, stderr: "stamp: {option}: {reason} (see --help)\n" }
     expect is_untouched()
   })
@@ -160,7 +161,7 @@ test "all three values are required, even if the file uses none" with scenarios 
   with_tool(() => {
     (option, value) =
       each(("--version", "1.2.3"), ("--date", "2027-01-07"), ("--commit", "0123456789ab"))
-    expect run_command("{release.replace("{option} {value} ", "")} plain.txt")
+    expect run_command("{arguments.replace("{option} {value} ", "")} plain.txt")
       == CommandResult { exit_code: 2, stderr: "stamp: {option} is needed (see --help)\n" }
   })
 }
@@ -168,7 +169,7 @@ test "all three values are required, even if the file uses none" with scenarios 
 test "the padding is the character that's chosen, and the report doesn't show it" with scenarios {
   with_tool(() => {
     (choice, pad) = each((".", "."), ("0", "0"), ("nul", "\0"), ("-", "-"), ("' '", " "))
-    command = "--pad {choice} {release} build.toml"
+    command = "--pad {choice} {arguments} build.toml"
     expect run_command("--dry-run {command}").stdout == build_report
     expect is_untouched()
     expect run_command(command) == CommandResult { stdout: build_report }
@@ -180,7 +181,7 @@ test "a gap that the pad can't fill refuses the whole file, even in a dry run" w
   with_tool(() => {
     reason = "the version leaves 7 bytes of its placeholder at byte 11, "
       + "which isn't a multiple of the 3 in the --pad character"
-    expect run_command("--pad \u{200b} {release} build.toml{each("", " --dry-run")}")
+    expect run_command("--pad \u{200b} {arguments} build.toml{each("", " --dry-run")}")
       == CommandResult { exit_code: 1, stderr: "stamp: build.toml: refused: {reason}\n" }
     expect is_untouched()
   })
@@ -190,7 +191,7 @@ test "a pad has to be nul, or one character that isn't a control character" with
   with_tool(() => {
     bad = each("", "..", "NUL", "null", "nul ", "e\u{301}", "\t", "\n", "\x7f", "\u{85}")
     reason = "has to be nul, or one UTF-8 character that isn't a control character"
-    expect run_command("--pad '{bad}' {release} {each("build.toml", "plain.txt", "--all")}")
+    expect run_command("--pad '{bad}' {arguments} {each("build.toml", "plain.txt", "--all")}")
       == CommandResult { exit_code: 2, stderr: "stamp: --pad: {reason} (see --help)\n" }
     expect is_untouched()
   })
@@ -207,7 +208,7 @@ test "ranges from other contents of the same size aren't used" with scenarios {
     )
     write_file("testdata/out/{name}", contents)
     reason = "RuntimeError: the file changed while it was being read"
-    expect run_command("{release} {name}{each("", " --dry-run")}")
+    expect run_command("{arguments} {name}{each("", " --dry-run")}")
       == CommandResult { exit_code: 2, stderr: "stamp: {name}: the scan failed: {reason}\n" }
     expect scenarios.read_file_bytes("testdata/out/{name}") == contents
   })
@@ -222,7 +223,7 @@ test "ranges from other contents of the same size and CRC-32 aren't used" with s
     contents = with_own_crc("boot code [@VERSION@]")
     write_file("testdata/out/image.bin", contents)
     reason = "RuntimeError: the file changed while it was being read"
-    expect run_command("{release} image.bin{each("", " --dry-run")}")
+    expect run_command("{arguments} image.bin{each("", " --dry-run")}")
       == CommandResult { exit_code: 2, stderr: "stamp: image.bin: the scan failed: {reason}\n" }
     expect scenarios.read_file_bytes("testdata/out/image.bin") == contents
   })
@@ -236,8 +237,8 @@ test "a file or a folder that can't be written is an error, but not in a dry run
       file_details.chmod("testdata/out", 0o555)
     }
 
-    expect run_command("--dry-run {release} build.toml").stdout == build_report
-    expect run_command("{release} build.toml")
+    expect run_command("--dry-run {arguments} build.toml").stdout == build_report
+    expect run_command("{arguments} build.toml")
       == CommandResult { exit_code: 2, stderr: "stamp: {build_path}: access is denied\n" }
     expect is_untouched()
   })
@@ -246,14 +247,14 @@ test "a file or a folder that can't be written is an error, but not in a dry run
 test "a disk that has no extended attributes doesn't stop a run" with scenarios {
   FileInfo.read_attributes.answer_next(:failed(:unsupported))
   with_tool(() => {
-    expect run_command("{release} build.toml") == CommandResult { stdout: build_report }
+    expect run_command("{arguments} build.toml") == CommandResult { stdout: build_report }
     expect read_file(build_path) == stamped_file
   })
 }
 
 test "a lost report has its own exit code, since the file was stamped" with scenarios {
   with_tool(() => {
-    process = start_command("{release} build.toml")
+    process = start_command("{arguments} build.toml")
     process.close_output()
     expect process.wait_for_exit(1m) == 3
     expect read_file(build_path) == stamped_file
@@ -268,7 +269,7 @@ test "a range that overlaps or overruns refuses the whole file" with scenarios {
   ]
   with Scanner = FakeScanner { ranges } {
     with_tool(() => {
-      refused = run_command("{release} build.toml")
+      refused = run_command("{arguments} build.toml")
       expect refused.exit_code == 1 and refused.stdout == ""
       expect refused.stderr.contains("build.toml: refused: the scanner's ranges overlap, overrun")
       expect is_untouched()
@@ -281,7 +282,7 @@ fn disk_scanner() -> DiskScanner { DiskScanner { folder: "testdata/out" } }
 
 test "whatever fails, the file is stamped whole or not at all"
     with scenarios, Scanner = disk_scanner() {
-  with_tool(() => scenarios.check_all_or_nothing("{release} build.toml"))
+  with_tool(() => scenarios.check_all_or_nothing("{arguments} build.toml"))
 }
 
 table Concurrent | options: Str {
@@ -290,7 +291,9 @@ table Concurrent | options: Str {
   dry_run        | "--version 1.2.3 --dry-run"
 }
 
-fn Concurrent.command(self) -> Text { "{release.replace("--version 1.2.3", @options)} build.toml" }
+fn Concurrent.command(self) -> Text {
+  "{arguments.replace("--version 1.2.3", @options)} build.toml"
+}
 
 test "two runs at once act as if one ran after the other" with scenarios, Scanner = disk_scanner() {
   first = each(Concurrent.all)
@@ -327,7 +330,7 @@ test "a file that's generated again during a run is noticed, up to the save"
     revision = each(Revision.all)
     var outcomes = List<Text>()
     meddle_at_each_step(
-      "{release} build.toml",
+      "{arguments} build.toml",
       prepare: () => write_file(build_path, build_file),
       meddle: () => write_file(build_path, revision.applied_to(build_file.utf8_lossy())),
       check: (run, _) => outcomes.push(revision.outcome(run)),
@@ -351,13 +354,13 @@ test "wherever a generator has got to, a run loses none of its output"
         none
       }
 
-      _ = run_command("{release} build.toml")
+      _ = run_command("{arguments} build.toml")
       file = take generator else io.open_to_write("testdata/out/build.toml")
       file.add(build_file[written..])
       file.close()
 
       // This stamps whatever the first run didn't.
-      expect run_command("{release} build.toml").exit_code == 0
+      expect run_command("{arguments} build.toml").exit_code == 0
       expect read_file(build_path) == stamped_file
     }
   })
@@ -366,7 +369,7 @@ test "wherever a generator has got to, a run loses none of its output"
 test "a scanner that fails leaves the file untouched" with scenarios {
   Scanner.scan.answer_next(glue.LibraryError { message: "MemoryError" })
   with_tool(() => {
-    expect run_command("{release} build.toml")
+    expect run_command("{arguments} build.toml")
       == CommandResult { exit_code: 2, stderr: "stamp: build.toml: the scan failed: MemoryError\n" }
     expect is_untouched()
   })

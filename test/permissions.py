@@ -1,6 +1,7 @@
 #!/usr/bin/env python3
-"""Checks that a run never changes a file's mode, owner, group or extended attributes.
+"""Checks that a run by root keeps a file's mode, owner, group and extended attributes.
 
+Another user's run may give the file that user's owner and group, which src/saving.tests covers.
 The simulated disk can't store most of these attributes, and only root can set them all.
 """
 import itertools
