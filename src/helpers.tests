@@ -14,7 +14,7 @@ pub data DiskScanner { folder: Path = "gen" }
 pub DiskScanner is Scanner {
   fn scan(self, _folder: grants.Readable, name: Str, size: Size, digest: Digest) -> List<Range>
       fails glue.LibraryError {
-    path = @folder.inside(name) else panic("the command has read this file")
+    path = @folder.inside(name.trim_prefix("./")) else panic("the command has read this file")
     found = io.open(path).read_exact(0, size) catch e { fail glue.LibraryError { message: "{e}" } }
 
     contents = found else fail glue.LibraryError { message: "the file changed" }

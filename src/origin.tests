@@ -128,3 +128,21 @@ test "a switch to a release with other contents is named, and not its files" wit
     expect errors[1..] == ["stamp: gen: FOLDER", ""]
   })
 }
+
+test "on one FILE, a scan that fails after a switch is reported as the switch" with scenarios {
+  with_files([], () => {
+    var errors = List<Text>()
+    meddle_at_each_step(
+      "--dry-run {stamp_one} b",
+      prepare: () => {
+        Switch.link.prepare()
+        scenarios.write_file("r2/b", "other bytes")
+      },
+      meddle: () => Switch.link.apply(),
+      check: (run, _) => if run.exit_code != 0 { errors.push(run.stderr) },
+    )
+
+    errors.dedup()
+    expect errors == [switched]
+  })
+}

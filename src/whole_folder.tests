@@ -121,6 +121,49 @@ test "problems of every kind are named in the report's order" with scenarios {
   })
 }
 
+test "a refusal beside another problem is exit code 2, and skipping both lets the rest be stamped"
+    with scenarios {
+  kept: Files = [
+    (".z.af63f74c86021a6d.saving~", "[@DATE@]"),
+    ("lib.jar", "PK\x03\x04[@VERSION@]\n"),
+    ("old.h", "[@DATE_@]\n"),
+  ]
+  files = kept + [("app.txt", "v[@VERSION@]\n")]
+  with_files(files, () => {
+    stderr = """
+      stamp: lib.jar: it's a zip archive, which a stamp would corrupt
+      stamp: old.h: refused: the date has 10 bytes, but its placeholder at byte 0 has 9
+
+      """
+    expect run_command(stamp_all) == CommandResult { exit_code: 2, stderr }
+    expect are_on_disk(files)
+
+    stdout = """
+      app.txt: version at byte 1, length 11: 1.4.0
+      app.txt: 1 stamp
+      total: 1 stamp in 1 of 1 file
+
+      """
+    expect run_command("--skip lib.jar --skip old.h {stamp_all}") == CommandResult { stdout }
+    expect are_on_disk(kept + [("app.txt", "v1.4.0      \n")])
+  })
+}
+
+test "a file that a stamp or a save would harm has to be writable too" with scenarios {
+  with_files([("app.jar", "PK\x03\x04[@VERSION@]"), ("setuid", placeholder)], () => {
+    file_details.chmod("gen/app.jar", 0o444)
+    file_details.chmod("gen/setuid", 0o4555)
+    stderr = """
+      stamp: app.jar: it's a zip archive, which a stamp would corrupt
+      stamp: app.jar: it can't be written: access is denied
+      stamp: setuid: saving it would drop its setuid, setgid or sticky bit
+      stamp: setuid: it can't be written: access is denied
+
+      """
+    expect run_command(stamp_all) == CommandResult { exit_code: 2, stderr }
+  })
+}
+
 test "a refused file that can't be written has all its problems named at once" with scenarios {
   with_files([("file", "[@DATE@]")], () => {
     file_details.chmod("gen/file", 0o444)
