@@ -4,6 +4,7 @@ import file_details
 import grants
 import io
 import unix { Metadata }
+import ./problem { Cause, Problem }
 import ./scanner
 import ./stamping { Values }
 
@@ -71,14 +72,32 @@ pub fn check_file(folder: Path, name: Str, path: Path, values: Values) -> Checke
   owners = Owners.of(metadata_at(path))
 
   // A generator may finish during the read, or start during it, so this asks on both sides.
-  if has_writer(path) { fail Loss.later_writes }
+  if has_writer(path) { fail Problem { name, cause: :loss(:later_writes) } }
   seen = file_changes.snapshot(path)
-  if has_writer(path) { fail Loss.later_writes }
+  if has_writer(path) { fail Problem { name, cause: :loss(:later_writes) } }
 
   contents = seen.bytes else fail io.error(path, :missing)
-  layout = scanner.find_stamps(grants.readable(folder), name, contents)
-  stamped = stamping.stamp(contents, layout, values)
-  if not layout.ranges.is_empty() and loss_from_saving(path, contents) is some(loss) { fail loss }
+  layout = scanner.find_stamps(grants.readable(folder), name, contents) catch error {
+    cause: Cause = match error {
+      :bad_range => :bad_range
+      :failed(reason) => :scan_failed(reason)
+    }
+
+    fail Problem { name, cause }
+  }
+
+  stamped = stamping.stamp(contents, layout, values) catch misfit {
+    cause: Cause = match misfit {
+      stamping.TooLong { range } => :too_long(range, values)
+      stamping.UnevenGap { range } => :uneven_gap(range, values)
+    }
+
+    fail Problem { name, cause }
+  }
+
+  if not layout.ranges.is_empty() and loss_from_saving(path, contents) is some(loss) {
+    fail Problem { name, cause: :loss(loss) }
+  }
 
   Checked { seen, owners, layout, stamped }
 }

@@ -20,7 +20,7 @@ pub fn list_files(folder: Path, skip_paths: [Text] = []) -> Listing {
   entries = io.walk(
     folder,
     name => not skips.leave_out(skipped, name),
-    (name, error) => problems.push(Problem.of_io(name, error)),
+    (name, error) => problems.push(Problem.of_file(name, error)),
   )
 
   not_entered = skipped + problems.map(problem => problem.name)
@@ -52,10 +52,10 @@ fn skip_mistakes(
     is_misspelled = not entries.any(entry => entry.name == name)
       and not not_entered.any(above => skips.is_below(name, above))
 
-    if skips.mistake_in(top, path) is some(reason) {
-      mistakes.push(Problem { name: "--skip {path}", reason })
+    if skips.mistake_in(top, path) is some(cause) {
+      mistakes.push(Problem { name: "--skip {path}", cause })
     } else if is_misspelled {
-      mistakes.push(Problem { name: "--skip {path}", reason: skips.names_nothing })
+      mistakes.push(Problem { name: "--skip {path}", cause: :skip_names_nothing })
     }
   }
 

@@ -8,6 +8,11 @@ fn create_files(names: [Str]) {
   for name in names { Fs.files["gen/{name}"] = [] }
 }
 
+// The files, and each problem's exit code and message.
+fn Listing.as_shown(self) -> (List<Text>, List<(u8, Text)>) {
+  (@files, @problems.map(problem => (problem.exit_code(), "{problem.message()}")))
+}
+
 test "files at any depth come in the byte order of their whole names" {
   names: List<Text> = [".meta/deep/id", "Z.h", "a-b/c", "a.txt", "a/b.txt", "a0.txt", "é"]
   create_files(names.reversed().map(name => name[..]))
@@ -42,8 +47,7 @@ test "a killed save's file is passed over, but not a name that's only like it" {
 test "a folder that can't be listed is a problem, and the rest is still listed" {
   create_files(["a/closed/file", "a/open"])
   file_details.chmod("gen/a/closed", each(0o000, 0o300, 0o600))
-  closed = Problem { name: "a/closed", reason: "access is denied" }
-  expect list_files("gen") == Listing { files: ["a/open"], problems: [closed] }
+  expect list_files("gen").as_shown() == (["a/open"], [(2, "a/closed: access is denied")])
 }
 
 test "a skip leaves out a file or a folder, and matches whole names" {
@@ -90,14 +94,13 @@ test "a skip that could be a typo is a mistake, even inside another skip" {
     ("doc/link", "it's a link"),
     ("link/a", "it goes through a link"),
   )
-  mistake = Problem { name: "--skip {path}", reason }
-  expect list_files("gen", ["doc", path]) == Listing { files: [], problems: [mistake] }
+  expect list_files("gen", ["doc", path]).as_shown() == ([], [(2, "--skip {path}: {reason}")])
 }
 
 test "a skip in the wrong case is a mistake, even on a disk that ignores case" {
   Fs.ignores_case = true
   create_files(["doc/a"])
   path = each("DOC", "DOC/a", "doc/A")
-  mistake = Problem { name: "--skip {path}", reason: "it names nothing below FOLDER" }
-  expect list_files("gen", [path]) == Listing { files: [], problems: [mistake] }
+  expect list_files("gen", [path]).as_shown()
+    == ([], [(2, "--skip {path}: it names nothing below FOLDER")])
 }

@@ -13,8 +13,9 @@ import sha256
 import system
 import time
 import ./checks { Checked }
-import ./origin { Origin, Switched }
-import ./problem { Problem, report_error }
+import ./origin { Origin }
+import ./output { Outcome }
+import ./problem { Problem }
 import ./report
 import ./saving
 import ./scanner
@@ -157,24 +158,25 @@ spec fn requested_pad(options: Options) -> [u8] {
   }
 }
 
-// FILE leads out of FOLDER, or through a folder that this user can't enter.
-data Unreachable {}
-
 // Returns the report.
-fn stamp_file(folder: Path, name: Str, values: Values, is_dry_run: Bool) -> Text {
+fn stamp_file(options: Options, name: Str) -> Text {
+  folder = options.folder.path()
+  values = options.values()
+
+  // FILE may lead out of FOLDER, or through a folder that this user can't enter.
   path = file_details.resolve_inside(folder, name, :follow) catch io.Error { reason: :denied, .. } {
-    fail Unreachable {}
+    fail Problem { name, cause: :unreachable(options.folder.text()) }
   }
 
   origin = Origin.look_up(folder)
-  checked = checks.check_file(folder, name, path, values) catch scanner.ScanError(e) {
+  checked = checks.check_file(folder, name, path, values) catch Problem(problem) {
     // The scanner's sandbox denies it the files of another folder.
-    origin.fail_if_switched()
-    fail e
+    if problem.cause is :bad_range | :scan_failed(_) { origin.fail_if_switched() }
+    fail problem
   }
 
   Checked { seen, owners, layout, stamped } = checked
-  if not is_dry_run {
+  if not options.dry_run {
     if layout.ranges.is_empty() {
       // An interrupted run may have stamped the file without making that last through a power cut.
       io.sync_parent(path)
@@ -248,76 +250,42 @@ fn main() -> u8 {
   }
 
   options = cli.read<Options>("stamp") catch e { return cli.report(e) }
-  if options.mistake() is some(mistake) { return io.report(2, "stamp: {mistake} (see --help)") }
+  if options.mistake() is some(mistake) { return cli.report(cli.invalid("stamp", mistake)) }
 
-  values = options.values()
-
-  name = options.file
-    else return run_on_folder(options.folder.path(), options.skip, values, options.dry_run)
-
-  changes = stamp_file(options.folder.path(), name, values, options.dry_run) catch failure {
-    return match failure {
-      stamping.TooLong(e) => Problem.too_long(name, e.range, values).log()
-      stamping.UnevenGap(e) => Problem.uneven_gap(name, e.range, values).log()
-      scanner.ScanError(e) => Problem.of_scan(name, e).log()
-      Unreachable(_) =>
-        report_error(2, name, "it's outside {options.folder.text()}, or access is denied")
-      checks.Loss(loss) => report_error(2, name, loss.message)
-      Switched(e) => Problem.of_switch(e).log()
-      io.Error(e) => report_file_error(options.folder.path(), name, e)
-    }
-  }
-
-  report_success(name, changes, options.dry_run)
+  outcome = run(options) catch problem { return output.print_problem(problem) }
+  output.print_outcome(outcome, options.file else options.folder.path().display(), options.dry_run)
 }
 
-fn run_on_folder(folder: Path, skip_paths: [Text], values: Values, is_dry_run: Bool) -> u8 {
-  outcome = whole_folder.stamp_folder(folder, skip_paths, values, is_dry_run) catch failure {
-    return match failure {
-      Switched(e) => Problem.of_switch(e).log()
-      io.Error(e) => report_io_error(e)
-    }
+fn run(options: Options) -> Outcome fails Problem {
+  folder = options.folder.path()
+  if options.file is some(name) {
+    lines = stamp_file(options, name) catch io.Error(e) { fail problem_of(folder, name, e) }
+    return Outcome { report: lines }
   }
 
-  name = folder.display()
-  if outcome.problems.is_empty() { return report_success(name, outcome.report, is_dry_run) }
-
-  if not outcome.report.is_empty() {
-    io.write_stdout(outcome.report) catch e {
-      _ = report_error(2, name, "the report of the files that were saved was lost: {e}")
-    }
+  whole_folder.stamp_folder(
+    folder,
+    options.skip,
+    options.values(),
+    options.dry_run,
+  ) catch io.Error(e) {
+    fail Problem.of_path(e)
   }
-
-  var exit_code: u8 = 1
-  for problem in outcome.problems { exit_code = max(exit_code, problem.log()) }
-  exit_code
 }
 
 // An error has the path that FILE led to, or only FOLDER's if it led nowhere. Where that hides a
 // mistake in FILE, this names FILE instead.
-fn report_file_error(folder: Path, name: Str, error: io.Error) -> u8 {
+fn problem_of(folder: Path, name: Str, error: io.Error) -> Problem {
   is_mistake = error.reason is :missing | :not_folder | :is_folder | :not_file | :invalid
   has_name = error.path != folder.display() and error.path.ends_with("/{name}")
-  if not is_mistake or has_name { return report_io_error(error) }
-
-  stat = io.stat(folder) catch _ { return report_io_error(error) }
-  if stat?.kind == :folder {
-    report_error(2, name, "{error.reason}")
+  if is_mistake and not has_name and is_folder(folder) {
+    Problem.of_file(name, error)
   } else {
-    report_io_error(error)
+    Problem.of_path(error)
   }
 }
 
-fn report_io_error(error: io.Error) -> u8 {
-  io.report(2, "stamp: {system.unquoted_line(error.unquoted())}")
-}
-
-fn report_success(name: Str, changes: Str, is_dry_run: Bool) -> u8 {
-  io.write_stdout(changes) catch e {
-    return report_error(3, name, "the run succeeded, but its report was lost: {e}")
-  }
-
-  // This goes to standard error, so that the report itself is the same as a real run's.
-  if is_dry_run { Log.line("stamp: dry run, so nothing was written") }
-  0
+fn is_folder(path: Path) -> Bool {
+  stat = io.stat(path) catch _ { return false }
+  stat?.kind == :folder
 }

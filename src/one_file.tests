@@ -36,6 +36,11 @@ test "each kind of failure has its own words and exit code, and changes nothing"
       ("--pad \u{200b} {stamp_one} a.html", 1, uneven),
       ("--pad \u{200b} {stamp_one} b.html", 1, short),
       ("{stamp_one} ../secret.txt", 2, "../secret.txt: it's outside gen, or access is denied"),
+      (
+        "{stamp_one}/./ ../secret.txt",
+        2,
+        "../secret.txt: it's outside gen/./, or access is denied",
+      ),
       ("{stamp_one.replace("gen", "nosuch")} a.html/x", 2, "nosuch: no such file or folder"),
       ("--skip b.html {stamp_one} a.html", 2, "--skip needs --all (see --help)"),
     ]

@@ -4,11 +4,9 @@ import file_details
 import io
 import unix { Metadata }
 import ./checks
+import ./problem { Cause, Problem }
 
 pub type Origin { folder: Path, first: Metadata, top: io.Folder? }
-
-// `saving` names the file, if its save may have reached the other folder.
-pub data Switched { folder: Text, saving: Text? }
 
 // For --all. While the folder is open, a new one can't be given its inode.
 pub fn Origin.open(folder: Path) -> Origin {
@@ -21,8 +19,10 @@ pub fn Origin.look_up(folder: Path) -> Origin {
   Origin { folder, first: checks.metadata_at(folder), top: none }
 }
 
-pub fn Origin.switched(self, saving: Str?) -> Switched {
-  Switched { folder: @folder.display(), saving }
+// `saving` names the file, if its save may have reached the other folder.
+pub fn Origin.switched(self, saving: Str?) -> Problem {
+  cause: Cause = if saving is some(name) { :switched_while_saving(name) } else { :switched }
+  Problem { name: @folder.display(), cause }
 }
 
 pub fn Origin.fail_if_switched(self, saving: Str? = none) {
@@ -34,7 +34,7 @@ pub fn Origin.fail_if_switched(self, saving: Str? = none) {
 pub fn Origin.watch<T: Owned, E>(
   self,
   saving: Str? = none,
-  work: fn() -> T fails E | io.Error | Switched,
+  work: fn() -> T fails E | io.Error | Problem,
 ) -> T {
   work() catch io.Error(e) {
     @fail_if_switched(saving)

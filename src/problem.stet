@@ -1,51 +1,91 @@
-// Why a file can't be stamped, in words for the person who runs the command.
+// What can go wrong in a run, with its words and its exit code. Nothing here prints. A command line
+// that can't be read never starts a run, and the cli library reports that.
 import io
-import system
-import ./origin { Switched }
+import system { FsError }
+import ./checks { Loss }
 import ./report
-import ./scanner { Range, ScanError }
+import ./scanner { Range }
 import ./stamping { Values }
 
-pub data Problem { name: Text, reason: Text, is_refusal: Bool = false }
+// `name` is what's at fault, such as a file, FOLDER or a --skip.
+pub data Problem { name: Text, cause: Cause }
 
-fn Problem.refusal(name: Str, reason: Str) -> Problem {
-  Problem { name, reason: "refused: {reason}", is_refusal: true }
+pub type Cause =
+  | too_long(Range, Values)
+  | uneven_gap(Range, Values)
+  | bad_range
+  | loss(Loss)
+  | scan_failed(reason: Text)
+  | file_error(FsError)
+  | path_error(io.Error)
+  | unreachable(folder: Text)
+  | unwritable(FsError)
+  | folder_unwritable(FsError)
+  | switched
+  | switched_while_saving(file: Text)
+  | skip_is_absolute
+  | skip_has_parent_part
+  | skip_names_nothing
+  | skip_is_link
+  | skip_goes_through_link
+  | partial_report_lost(io.Error)
+  | report_lost(io.Error)
+
+// Returns the exit code and the words.
+table explain(cause: Cause) -> (u8, Text) {
+  :too_long(range, values)     => (1, "refused: {too_long(range, values)}")
+  :uneven_gap(range, values)   => (1, "refused: {uneven_gap(range, values)}")
+  :bad_range                   => (1, "refused: {bad_range}")
+  :loss(loss)                  => (2, loss.message)
+  :scan_failed(reason)         => (2, "the scan failed: {reason}")
+  :file_error(reason)          => (2, "{reason}")
+  :path_error(error)           => (2, error.unquoted())
+  :unreachable(folder)         => (2, "it's outside {folder}, or access is denied")
+  :unwritable(reason)          => (2, "it can't be written: {reason}")
+  :folder_unwritable(reason)   => (2, "its folder can't be written: {reason}")
+  :switched                    => (2, "FOLDER changed during the run")
+  :switched_while_saving(file) => (2, switched_while_saving(file))
+  :skip_is_absolute            => (2, "it has to be relative to FOLDER")
+  :skip_has_parent_part        => (2, "it can't have a .. part")
+  :skip_names_nothing          => (2, "it names nothing below FOLDER")
+  :skip_is_link                => (2, "it's a link")
+  :skip_goes_through_link      => (2, "it goes through a link")
+  :partial_report_lost(error)  => (2, "the report of the files that were saved was lost: {error}")
+  :report_lost(error)          => (3, "the run succeeded, but its report was lost: {error}")
 }
 
-pub fn Problem.too_long(name: Str, range: Range, values: Values) -> Problem {
-  Problem.refusal(name, report.too_long(range, values))
+fn too_long(range: Range, values: Values) -> Text {
+  size = values.for_kind(range.kind).size
+  "the {range.kind} has {size} bytes, but its placeholder at byte {range.start} has {range.length}"
 }
 
-pub fn Problem.uneven_gap(name: Str, range: Range, values: Values) -> Problem {
-  Problem.refusal(name, report.uneven_gap(range, values))
+fn uneven_gap(range: Range, values: Values) -> Text {
+  gap = report.counted(values.gap_in(range), "byte")
+  "the {range.kind} leaves {gap} of its placeholder at byte {range.start}, "
+    + "which isn't a multiple of the {values.pad.size} in the --pad character"
 }
 
-pub fn Problem.of_scan(name: Str, error: ScanError) -> Problem {
-  match error {
-    :bad_range =>
-      Problem.refusal(name, "the scanner's ranges overlap, overrun the file or are out of order")
-    :failed(reason) => Problem { name, reason: "the scan failed: {reason}" }
-  }
+const bad_range = "the scanner's ranges overlap, overrun the file or are out of order"
+
+fn switched_while_saving(file: Str) -> Text {
+  "FOLDER changed while {file} was being saved, so that may be stamped in either folder"
 }
 
-pub fn Problem.of_io(name: Str, error: io.Error) -> Problem {
-  Problem { name, reason: "{error.reason}" }
+// A file error, under the name that the user knows the file by.
+pub fn Problem.of_file(name: Str, error: io.Error) -> Problem {
+  Problem { name, cause: :file_error(error.reason) }
 }
 
-pub fn Problem.of_switch(switched: Switched) -> Problem {
-  when = match switched.saving {
-    none => "during the run"
-    some(name) => "while {name} was being saved, so that may be stamped in either folder"
-  }
-
-  Problem { name: switched.folder, reason: "FOLDER changed {when}" }
+// A file error, under the path that the error itself has.
+pub fn Problem.of_path(error: io.Error) -> Problem {
+  Problem { name: error.path, cause: :path_error(error) }
 }
 
-// Prints it to standard error, and returns its exit code.
-pub fn Problem.log(self) -> u8 {
-  report_error(if @is_refusal { 1 } else { 2 }, @name, @reason)
-}
+pub fn Problem.exit_code(self) -> u8 { explain(@cause).0 }
 
-pub fn report_error(exit_code: u8, name: Str, message: Str) -> u8 {
-  io.report(exit_code, "stamp: {system.unquoted_line(name)}: {system.unquoted_line(message)}")
+pub fn Problem.message(self) -> LogLine {
+  words = system.unquoted_line(explain(@cause).1)
+
+  // A path error's words already begin with its path.
+  if @cause is :path_error(_) { words } else { "{system.unquoted_line(@name)}: {words}" }
 }

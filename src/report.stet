@@ -1,4 +1,4 @@
-// Describes a file's stamps for the person who runs the command.
+// Builds the text of the report, which describes each file's stamps. output.stet prints it.
 import printf
 import ./scanner { Range }
 import ./stamping { Values }
@@ -23,15 +23,6 @@ pub fn total(stamp_count: Int, stamped_files: Int, scanned_files: Int) -> Text {
 }
 
 // Scripts may read a count, so it has no commas, as it would from `with_noun`.
-fn counted(count: Int, noun: Str) -> Text { "{count} {noun}{if count == 1 { "" } else { "s" }}" }
-
-pub fn too_long(range: Range, values: Values) -> Text {
-  size = values.for_kind(range.kind).size
-  "the {range.kind} has {size} bytes, but its placeholder at byte {range.start} has {range.length}"
-}
-
-pub fn uneven_gap(range: Range, values: Values) -> Text {
-  gap = counted(values.gap_in(range), "byte")
-  "the {range.kind} leaves {gap} of its placeholder at byte {range.start}, "
-    + "which isn't a multiple of the {values.pad.size} in the --pad character"
+pub fn counted(count: Int, noun: Str) -> Text {
+  "{count} {noun}{if count == 1 { "" } else { "s" }}"
 }

@@ -4,8 +4,9 @@ import file_changes
 import file_details
 import io
 import unix { Metadata }
-import ./checks { Loss, Owners }
+import ./checks { Owners }
 import ./origin { Origin }
+import ./problem { Problem }
 
 // `path` is where `name` leads in FOLDER, and `owners` are those that the file had when it was
 // checked.
@@ -32,7 +33,9 @@ pub fn save(
   if saved.is_same_file(at_start) { fail origin.switched(saving: name) }
 
   at_end = file_details.metadata_of(old_file)
-  if loses_a_change([owners, Owners.of(at_start)], at_end, saved) { fail Loss.new_permissions }
+  if loses_a_change([owners, Owners.of(at_start)], at_end, saved) {
+    fail Problem { name, cause: :loss(:new_permissions) }
+  }
 }
 
 // A save by a user who isn't root may give the file other owners. That only loses a change if the

@@ -1,5 +1,6 @@
 // What a --skip PATH leaves out, and whether it's a mistake.
 import io
+import ./problem { Cause }
 
 // Returns PATH as a listing would spell it, so ./doc/ becomes doc.
 pub fn name_of(path: Str) -> Text {
@@ -22,20 +23,18 @@ pub spec fn covers(paths: [Text], name: Str) -> Bool {
   }
 }
 
-pub const names_nothing: Str = "it names nothing below FOLDER"
-
-// Returns the reason, if PATH doesn't plainly name something below `top`.
-pub fn mistake_in(top: io.Folder, path: Str) -> Text? {
-  if path.starts_with("/") { return "it has to be relative to FOLDER" }
-  if path.split('/').has("..") { return "it can't have a .. part" }
+// Says what's wrong, if PATH doesn't plainly name something below `top`.
+pub fn mistake_in(top: io.Folder, path: Str) -> Cause? {
+  if path.starts_with("/") { return :skip_is_absolute }
+  if path.split('/').has("..") { return :skip_has_parent_part }
 
   name = name_of(path)
-  if name == "" { return names_nothing }
+  if name == "" { return :skip_names_nothing }
 
   found = top.stat(name) catch e {
-    return if e.reason is :link { "it goes through a link" } else { "{e.reason}" }
+    return if e.reason is :link { :skip_goes_through_link } else { :file_error(e.reason) }
   }
 
-  stat = found else return names_nothing
-  if stat.kind is :link { "it's a link" } else { none }
+  stat = found else return :skip_names_nothing
+  if stat.kind is :link { :skip_is_link } else { none }
 }

@@ -5,16 +5,14 @@ import system
 import unix { FileInfo }
 import ./checks { Checked, Owners }
 import ./listing
-import ./origin { Origin, Switched }
-import ./problem { Problem }
+import ./origin { Origin }
+import ./output { Outcome }
+import ./problem { Cause, Problem }
 import ./report
 import ./saving
 import ./scanner { Layout }
 import ./skips
 import ./stamping { Values }
-
-// What the run has to say on standard output, and on standard error.
-pub data Outcome { report: Text = "", problems: List<Problem> = [] }
 
 // A file that has placeholders, and passed its checks. Its contents aren't kept, so that memory
 // doesn't grow with the folder's size.
@@ -134,22 +132,27 @@ fn check(folder: Path, name: Str, values: Values) -> Verdict {
   }
 
   Checked { owners, layout, .. } = check_alone(folder, name, values) catch failure {
-    // A file that's known to have placeholders has to be writable too.
-    return :failed(match failure {
-      stamping.TooLong(e) =>
-        [Problem.too_long(name, e.range, values)] + write_problems(folder, name)
-      stamping.UnevenGap(e) =>
-        [Problem.uneven_gap(name, e.range, values)] + write_problems(folder, name)
-      checks.Loss(loss) if loss is :later_writes => [Problem { name, reason: loss.message }]
-      checks.Loss(loss) => [Problem { name, reason: loss.message }] + write_problems(folder, name)
-      scanner.ScanError(e) => [Problem.of_scan(name, e)]
-      io.Error(e) => [Problem.of_io(name, e)]
-    })
+    problem = match failure {
+      Problem(problem) => problem
+      io.Error(e) => Problem.of_file(name, e)
+    }
+
+    if not implies_placeholders(problem.cause) { return :failed([problem]) }
+    return :failed([problem] + write_problems(folder, name))
   }
 
   if layout.ranges.is_empty() { return :passed(owners, layout) }
   problems = write_problems(folder, name)
   if problems.is_empty() { :passed(owners, layout) } else { :failed(problems) }
+}
+
+// A file that's known to have placeholders has to be writable too.
+fn implies_placeholders(cause: Cause) -> Bool {
+  match cause {
+    :too_long(..) | :uneven_gap(..) => true
+    :loss(loss) => loss is not :later_writes
+    else => false
+  }
 }
 
 fn check_alone(folder: Path, name: Str, values: Values) -> Checked {
@@ -161,13 +164,13 @@ fn check_alone(folder: Path, name: Str, values: Values) -> Checked {
 fn write_problems(folder: Path, name: Str) -> List<Problem> {
   var problems = List<Problem>()
   if FileInfo.check_access(path_of(folder, name), :write) is :failed(reason) {
-    problems.push(Problem { name, reason: "it can't be written: {reason}" })
+    problems.push(Problem { name, cause: :unwritable(reason) })
   }
 
   parent = listing.parent_of(name)
   parent_path = if parent == "" { folder } else { path_of(folder, parent) }
   if FileInfo.check_access(parent_path, :write) is :failed(reason) {
-    problems.push(Problem { name, reason: "its folder can't be written: {reason}" })
+    problems.push(Problem { name, cause: :folder_unwritable(reason) })
   }
 
   problems
@@ -185,16 +188,17 @@ fn sync_folders(folder: Path, files: [Text]) {
 }
 
 fn save(origin: Origin, folder: Path, file: Pending, values: Values) -> Problem? {
-  claim if result is some(problem) { not problem.is_refusal } else { was_saved(folder, file.name) }
+  claim if result is some(problem) {
+    problem.exit_code() == 2
+  } else {
+    was_saved(folder, file.name)
+  }
 
   name = file.name
   origin.watch(() => save_if_unchanged(origin, folder, file, values)) catch failure {
     return match failure {
-      stamping.TooLong(_) | stamping.UnevenGap(_) =>
-        panic("these values fitted these ranges when the file was checked")
-      checks.Loss(loss) => Problem { name, reason: loss.message }
-      Switched(e) => Problem.of_switch(e)
-      io.Error(e) => Problem.of_io(name, e)
+      Problem(problem) => problem
+      io.Error(e) => Problem.of_file(name, e)
     }
   }
 
@@ -209,8 +213,13 @@ fn save_if_unchanged(origin: Origin, folder: Path, file: Pending, values: Values
   contents = seen.bytes else fail io.error(path, :missing)
   if not layout.is_for(contents) { fail io.error(path, :changed) }
 
-  stamped = stamping.stamp(contents, layout, values)
-  if checks.loss_from_saving(path, contents) is some(loss) { fail loss }
+  stamped = stamping.stamp(contents, layout, values) catch _ {
+    panic("these values fitted these ranges when the file was checked")
+  }
+
+  if checks.loss_from_saving(path, contents) is some(loss) {
+    fail Problem { name, cause: :loss(loss) }
+  }
 
   // A large file takes seconds to get this far, and the save would follow a link to a folder.
   fail_unless_regular(folder, name)
