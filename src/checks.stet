@@ -3,29 +3,77 @@ import file_changes
 import file_details
 import grants
 import io
-import unix { Metadata }
+import ./metadata { Owners, metadata_at }
 import ./problem { Cause, Problem }
-import ./scanner
+import ./scanner { Layout }
 import ./stamping { Values }
 
-// What a file could lose, since a stamp changes its bytes and a save puts a new file in its place.
-pub table Loss    | message: Str {
-  zip_checksums   | "it's a zip archive, which a stamp would corrupt"
-  sqlite_indexes  | "it's an SQLite database, which a stamp would corrupt"
-  special_mode    | "saving it would drop its setuid, setgid or sticky bit"
-  capabilities    | "saving it would drop its capabilities"
-  later_writes    | "a program still has it open for writing"
-  new_permissions | "its permissions changed during the run, so set them again on the stamped file"
+// A file that passed: what it held, whose it was, where its stamps go and what it should become.
+pub data Checked { seen: file_changes.Snapshot, owners: Owners, layout: Layout, stamped: List<u8> }
+
+// `path` is where `name` leads in `folder`.
+pub fn check_file(folder: Path, name: Str, path: Path, values: Values) -> Checked {
+  // Whatever a file holds, it passes only if the system was asked about its writers, and never
+  // reported one.
+  claim if succeeds {
+    io.is_open_for_writing(path) returned _ and io.is_open_for_writing never returned some(true)
+  }
+
+  owners = Owners.of(metadata_at(path))
+
+  // A generator may finish during the read, or start during it, so this asks on both sides.
+  fail_if_open(name, path)
+  seen = file_changes.snapshot(path)
+  fail_if_open(name, path)
+
+  contents = seen.bytes else fail io.error(path, :missing)
+  layout = scan(folder, name, contents)
+  stamped = fill_in(name, contents, layout, values)
+  if not layout.ranges.is_empty() { fail_unless_safe_to_save(name, path, contents) }
+
+  Checked { seen, owners, layout, stamped }
 }
 
-pub fn metadata_at(path: Path) -> Metadata {
-  file_details.metadata(path, follow: true) else fail io.error(path, :missing)
+fn scan(folder: Path, name: Str, contents: [u8]) -> Layout fails Problem {
+  scanner.find_stamps(grants.readable(folder), name, contents) catch error {
+    fail match error {
+      :bad_range => Problem { name, cause: :bad_range }
+      :failed(reason) => Problem { name, cause: :scan_failed(reason) }
+    }
+  }
 }
 
-pub data Owners { user: Int, group: Int }
+fn fill_in(name: Str, contents: [u8], layout: Layout, values: Values) -> List<u8> fails Problem {
+  stamping.stamp(contents, layout, values) catch misfit {
+    fail match misfit {
+      stamping.TooLong { range } => Problem { name, cause: :too_long(range, values) }
+      stamping.UnevenGap { range } => Problem { name, cause: :uneven_gap(range, values) }
+    }
+  }
+}
 
-pub fn Owners.of(metadata: Metadata) -> Owners {
-  Owners { user: metadata.user, group: metadata.group }
+// These only matter for a file that has placeholders, since no other is saved.
+pub fn fail_unless_safe_to_save(name: Str, path: Path, contents: [u8]) {
+  if corrupted_by_a_stamp(contents) is some(cause) { fail Problem { name, cause } }
+  if dropped_by_a_save(path) is some(cause) { fail Problem { name, cause } }
+
+  // A large file was read seconds ago, and a program may have opened it since. A save would leave
+  // that program writing to the old file.
+  fail_if_open(name, path)
+}
+
+// These formats keep checksums or indexes of their contents.
+fn corrupted_by_a_stamp(contents: [u8]) -> Cause? {
+  if contents.starts_with("PK\x03\x04") { return :zip_archive }
+  if contents.starts_with("SQLite format 3\0") { return :sqlite_database }
+  none
+}
+
+// A save puts a new file in the old one's place, and can't give it these.
+fn dropped_by_a_save(path: Path) -> Cause? {
+  if has_special_mode(path) { return :special_mode }
+  if has_capabilities(path) { return :capabilities }
+  none
 }
 
 // Setuid, setgid and sticky. Setting them again after the save wouldn't be part of its one step,
@@ -42,62 +90,6 @@ fn has_capabilities(path: Path) -> Bool {
 }
 
 // Where the system can't tell, it's up to the user to wait for the generator.
-fn has_writer(path: Path) -> Bool { io.is_open_for_writing(path) else false }
-
-pub fn loss_from_saving(path: Path, contents: [u8]) -> Loss? {
-  if contents.starts_with("PK\x03\x04") { return :zip_checksums }
-  if contents.starts_with("SQLite format 3\0") { return :sqlite_indexes }
-  if has_special_mode(path) { return :special_mode }
-  if has_capabilities(path) { return :capabilities }
-  if has_writer(path) { return :later_writes }
-  none
-}
-
-// A file that passed: what it held, whose it was, where its stamps go and what it should become.
-pub data Checked {
-  seen: file_changes.Snapshot,
-  owners: Owners,
-  layout: scanner.Layout,
-  stamped: List<u8>,
-}
-
-// `path` is where `name` leads in `folder`.
-pub fn check_file(folder: Path, name: Str, path: Path, values: Values) -> Checked {
-  // Whatever a file holds, it passes only if the system was asked about its writers, and never
-  // reported one.
-  claim if succeeds {
-    io.is_open_for_writing(path) returned _ and io.is_open_for_writing never returned some(true)
-  }
-
-  owners = Owners.of(metadata_at(path))
-
-  // A generator may finish during the read, or start during it, so this asks on both sides.
-  if has_writer(path) { fail Problem { name, cause: :loss(:later_writes) } }
-  seen = file_changes.snapshot(path)
-  if has_writer(path) { fail Problem { name, cause: :loss(:later_writes) } }
-
-  contents = seen.bytes else fail io.error(path, :missing)
-  layout = scanner.find_stamps(grants.readable(folder), name, contents) catch error {
-    cause: Cause = match error {
-      :bad_range => :bad_range
-      :failed(reason) => :scan_failed(reason)
-    }
-
-    fail Problem { name, cause }
-  }
-
-  stamped = stamping.stamp(contents, layout, values) catch misfit {
-    cause: Cause = match misfit {
-      stamping.TooLong { range } => :too_long(range, values)
-      stamping.UnevenGap { range } => :uneven_gap(range, values)
-    }
-
-    fail Problem { name, cause }
-  }
-
-  if not layout.ranges.is_empty() and loss_from_saving(path, contents) is some(loss) {
-    fail Problem { name, cause: :loss(loss) }
-  }
-
-  Checked { seen, owners, layout, stamped }
+fn fail_if_open(name: Str, path: Path) {
+  if io.is_open_for_writing(path) == true { fail Problem { name, cause: :open_for_writing } }
 }

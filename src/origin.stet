@@ -3,7 +3,7 @@
 import file_details
 import io
 import unix { Metadata }
-import ./checks
+import ./metadata { metadata_at }
 import ./problem { Cause, Problem }
 
 pub type Origin { folder: Path, first: Metadata, top: io.Folder? }
@@ -16,7 +16,7 @@ pub fn Origin.open(folder: Path) -> Origin {
 
 // For one FILE, whose FOLDER needn't be readable, and so can't be opened.
 pub fn Origin.look_up(folder: Path) -> Origin {
-  Origin { folder, first: checks.metadata_at(folder), top: none }
+  Origin { folder, first: metadata_at(folder), top: none }
 }
 
 // `saving` names the file, if its save may have reached the other folder.
@@ -48,7 +48,7 @@ pub fn Origin.find_saved(self, name: Str, path: Path) -> Metadata {
     return file_details.metadata_in(top, name) else fail top.error(name, :missing)
   }
 
-  saved = checks.metadata_at(path)
+  saved = metadata_at(path)
   @fail_if_switched(saving: name)
   saved
 }

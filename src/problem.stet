@@ -2,7 +2,6 @@
 // that can't be read never starts a run, and the cli library reports that.
 import io
 import system { FsError }
-import ./checks { Loss }
 import ./report
 import ./scanner { Range }
 import ./stamping { Values }
@@ -11,23 +10,34 @@ import ./stamping { Values }
 pub data Problem { name: Text, cause: Cause }
 
 pub type Cause =
+  // The file is refused.
   | too_long(Range, Values)
   | uneven_gap(Range, Values)
   | bad_range
-  | loss(Loss)
-  | scan_failed(reason: Text)
+  // It isn't safe to stamp.
+  | zip_archive
+  | sqlite_database
+  | special_mode
+  | capabilities
+  | open_for_writing
+  // It can't be reached, read, scanned or written.
+  | unreachable(folder: Text)
   | file_error(FsError)
   | path_error(io.Error)
-  | unreachable(folder: Text)
+  | scan_failed(reason: Text)
   | unwritable(FsError)
   | folder_unwritable(FsError)
+  // Someone changed FOLDER during the run, or a file's permissions in a way that its save undid.
   | switched
   | switched_while_saving(file: Text)
+  | permissions_undone
+  // A --skip is wrong.
   | skip_is_absolute
   | skip_has_parent_part
   | skip_names_nothing
   | skip_is_link
   | skip_goes_through_link
+  // Standard output can't be written.
   | partial_report_lost(io.Error)
   | report_lost(io.Error)
 
@@ -36,15 +46,20 @@ table explain(cause: Cause) -> (u8, Text) {
   :too_long(range, values)     => (1, "refused: {too_long(range, values)}")
   :uneven_gap(range, values)   => (1, "refused: {uneven_gap(range, values)}")
   :bad_range                   => (1, "refused: {bad_range}")
-  :loss(loss)                  => (2, loss.message)
-  :scan_failed(reason)         => (2, "the scan failed: {reason}")
+  :zip_archive                 => (2, "it's a zip archive, which a stamp would corrupt")
+  :sqlite_database             => (2, "it's an SQLite database, which a stamp would corrupt")
+  :special_mode                => (2, "saving it would drop its setuid, setgid or sticky bit")
+  :capabilities                => (2, "saving it would drop its capabilities")
+  :open_for_writing            => (2, "a program still has it open for writing")
+  :unreachable(folder)         => (2, "it's outside {folder}, or access is denied")
   :file_error(reason)          => (2, "{reason}")
   :path_error(error)           => (2, error.unquoted())
-  :unreachable(folder)         => (2, "it's outside {folder}, or access is denied")
+  :scan_failed(reason)         => (2, "the scan failed: {reason}")
   :unwritable(reason)          => (2, "it can't be written: {reason}")
   :folder_unwritable(reason)   => (2, "its folder can't be written: {reason}")
   :switched                    => (2, "FOLDER changed during the run")
   :switched_while_saving(file) => (2, switched_while_saving(file))
+  :permissions_undone          => (2, permissions_undone)
   :skip_is_absolute            => (2, "it has to be relative to FOLDER")
   :skip_has_parent_part        => (2, "it can't have a .. part")
   :skip_names_nothing          => (2, "it names nothing below FOLDER")
@@ -70,6 +85,9 @@ const bad_range = "the scanner's ranges overlap, overrun the file or are out of 
 fn switched_while_saving(file: Str) -> Text {
   "FOLDER changed while {file} was being saved, so that may be stamped in either folder"
 }
+
+const permissions_undone =
+  "its permissions changed during the run, so set them again on the stamped file"
 
 // A file error, under the name that the user knows the file by.
 pub fn Problem.of_file(name: Str, error: io.Error) -> Problem {

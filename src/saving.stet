@@ -4,7 +4,7 @@ import file_changes
 import file_details
 import io
 import unix { Metadata }
-import ./checks { Owners }
+import ./metadata { Owners }
 import ./origin { Origin }
 import ./problem { Problem }
 
@@ -34,7 +34,7 @@ pub fn save(
 
   at_end = file_details.metadata_of(old_file)
   if loses_a_change([owners, Owners.of(at_start)], at_end, saved) {
-    fail Problem { name, cause: :loss(:new_permissions) }
+    fail Problem { name, cause: :permissions_undone }
   }
 }
 

@@ -114,7 +114,7 @@ test "a save that gives a colleague's file to the user has undone no change" wit
 // The save copied a passing change, so the old file is as it was and only the new one shows it.
 test "a change that's reversed during a save is lost too" with scenarios {
   with_files(three_files, () => {
-    file = checks.metadata_at("gen/b")
+    file = metadata.metadata_at("gen/b")
     owners = Owners.of(file)
     expect not loses_a_change([owners, owners], file, file)
     expect loses_a_change([owners, owners], file, Metadata { ..file, mode: 0o666 })

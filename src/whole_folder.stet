@@ -3,8 +3,9 @@ import file_changes
 import io
 import system
 import unix { FileInfo }
-import ./checks { Checked, Owners }
+import ./checks { Checked }
 import ./listing
+import ./metadata { Owners }
 import ./origin { Origin }
 import ./output { Outcome }
 import ./problem { Cause, Problem }
@@ -137,6 +138,7 @@ fn check(folder: Path, name: Str, values: Values) -> Verdict {
       io.Error(e) => Problem.of_file(name, e)
     }
 
+    // A file that's known to have placeholders has to be writable too.
     if not implies_placeholders(problem.cause) { return :failed([problem]) }
     return :failed([problem] + write_problems(folder, name))
   }
@@ -146,11 +148,12 @@ fn check(folder: Path, name: Str, values: Values) -> Verdict {
   if problems.is_empty() { :passed(owners, layout) } else { :failed(problems) }
 }
 
-// A file that's known to have placeholders has to be writable too.
+// These are only found in a file that has placeholders. One that's open for writing isn't among
+// them, even if it has been scanned, since what's in it isn't final.
 fn implies_placeholders(cause: Cause) -> Bool {
   match cause {
     :too_long(..) | :uneven_gap(..) => true
-    :loss(loss) => loss is not :later_writes
+    :zip_archive | :sqlite_database | :special_mode | :capabilities => true
     else => false
   }
 }
@@ -217,9 +220,7 @@ fn save_if_unchanged(origin: Origin, folder: Path, file: Pending, values: Values
     panic("these values fitted these ranges when the file was checked")
   }
 
-  if checks.loss_from_saving(path, contents) is some(loss) {
-    fail Problem { name, cause: :loss(loss) }
-  }
+  checks.fail_unless_safe_to_save(name, path, contents)
 
   // A large file takes seconds to get this far, and the save would follow a link to a folder.
   fail_unless_regular(folder, name)
