@@ -8,8 +8,16 @@ import ./problem { Cause, Problem }
 import ./scanner { Layout }
 import ./stamping { Values }
 
-// A file that passed: what it held, whose it was, where its stamps go and what it should become.
-pub data Checked { seen: file_changes.Snapshot, owners: Owners, layout: Layout, stamped: List<u8> }
+// A file that passed: where its name leads, whose it was, what it held and what it should become.
+pub data Rewrite {
+  name: Text,
+  path: Path,
+  owners: Owners,
+  seen: file_changes.Snapshot,
+  stamped: List<u8>,
+}
+
+pub data Checked { layout: Layout, rewrite: Rewrite }
 
 // `path` is where `name` leads in `folder`.
 pub fn check_file(folder: Path, name: Str, path: Path, values: Values) -> Checked {
@@ -31,7 +39,7 @@ pub fn check_file(folder: Path, name: Str, path: Path, values: Values) -> Checke
   stamped = fill_in(name, contents, layout, values)
   if not layout.ranges.is_empty() { fail_unless_safe_to_save(name, path, contents) }
 
-  Checked { seen, owners, layout, stamped }
+  Checked { layout, rewrite: Rewrite { name, path, owners, seen, stamped } }
 }
 
 fn scan(folder: Path, name: Str, contents: [u8]) -> Layout fails Problem {

@@ -12,12 +12,14 @@ import printf
 import sha256
 import system
 import time
+import unix { Metadata }
 import ./checks { Checked }
+import ./metadata { metadata_at }
 import ./origin { Origin }
 import ./output { Outcome }
 import ./problem { Problem }
 import ./report
-import ./saving
+import ./saving { Save }
 import ./scanner
 import ./skips
 import ./stamping { Values }
@@ -168,24 +170,33 @@ fn stamp_file(options: Options, name: Str) -> Text {
     fail Problem { name, cause: :unreachable(options.folder.text()) }
   }
 
-  origin = Origin.look_up(folder)
+  // FOLDER needn't be readable, so it can only be looked up, and not held open.
+  origin = Origin { folder, first: metadata_at(folder) }
+
+  // After a switch, the scanner's sandbox denies it the files of the other folder.
   checked = checks.check_file(folder, name, path, values) catch Problem(problem) {
-    // The scanner's sandbox denies it the files of another folder.
-    if problem.cause is :bad_range | :scan_failed(_) { origin.fail_if_switched() }
-    fail problem
+    is_from_scan = problem.cause is :bad_range | :scan_failed(_)
+    fail if is_from_scan { origin.unless_switched(:outside_a_save, problem) } else { problem }
   }
 
-  Checked { seen, owners, layout, stamped } = checked
+  Checked { layout, rewrite } = take checked
   if not options.dry_run {
     if layout.ranges.is_empty() {
       // An interrupted run may have stamped the file without making that last through a power cut.
       io.sync_parent(path)
     } else {
-      saving.save(origin, name, path, seen, stamped, owners)
+      Save.prepare(rewrite).carry_out(origin, () => find_saved(origin, name, path))
     }
   }
 
   report.of_stamps(name, layout.ranges, values)
+}
+
+// What `path` leads to is only the first folder's file if there has still been no switch.
+fn find_saved(origin: Origin, name: Str, path: Path) -> Metadata {
+  saved = metadata_at(path)
+  origin.fail_if_switched(:saving(name))
+  saved
 }
 
 // The command line was wrong, or asked for help.

@@ -1,39 +1,43 @@
 // Puts a stamped file in the old one's place, and then checks that it went to the right folder and
 // undid no chmod or chown.
-import file_changes
 import file_details
 import io
 import unix { Metadata }
+import ./checks { Rewrite }
 import ./metadata { Owners }
 import ./origin { Origin }
 import ./problem { Problem }
 
-// `path` is where `name` leads in FOLDER, and `owners` are those that the file had when it was
-// checked.
-pub fn save(
-  origin: Origin,
-  name: Str,
-  path: Path,
-  seen: file_changes.Snapshot,
-  stamped: [u8],
-  owners: Owners,
-) {
-  // A save copies the permissions when it begins, and has no check of them. The old file stays
-  // open, since that's the only way to see what they were at the instant that it was replaced.
-  old_file = file_details.open_regular_file(path)
-  at_start = file_details.metadata_of(old_file)
-  origin.fail_if_switched()
+// A save copies the permissions when it begins, and has no check of them. So the old file stays
+// open, since that's the only way to see what they were at the instant that it was replaced.
+pub type Save { rewrite: Rewrite, old_file: io.File, at_start: Metadata }
 
-  saved = origin.watch(saving: name, () => {
+// Opens the old file, and changes nothing.
+pub fn Save.prepare(take rewrite: Rewrite) -> Save {
+  old_file = file_details.open_regular_file(rewrite.path)
+  at_start = file_details.metadata_of(old_file)
+  Save { rewrite, old_file, at_start }
+}
+
+// `find_saved` is called after the save. It has to look the file up in the folder that the run
+// began in, or else fail.
+pub fn Save.carry_out(self, origin: Origin, find_saved: fn() -> Metadata fails io.Error | Problem) {
+  Rewrite { name, path, owners, seen, stamped } = @rewrite
+
+  // This is the last moment at which a switch can stop the save.
+  origin.fail_if_switched(:outside_a_save)
+  saved = {
     seen.replace_if_unchanged(path, stamped)
-    origin.find_saved(name, path)
-  })
+    find_saved()
+  } catch io.Error(e) {
+    fail origin.unless_switched(:saving(name), e)
+  }
 
   // If the old file is still there, the save followed a switch, even if that has been reversed.
-  if saved.is_same_file(at_start) { fail origin.switched(saving: name) }
+  if saved.is_same_file(@at_start) { fail origin.switch_problem(:saving(name)) }
 
-  at_end = file_details.metadata_of(old_file)
-  if loses_a_change([owners, Owners.of(at_start)], at_end, saved) {
+  at_end = file_details.metadata_of(@old_file)
+  if loses_a_change([owners, Owners.of(@at_start)], at_end, saved) {
     fail Problem { name, cause: :permissions_undone }
   }
 }

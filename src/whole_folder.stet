@@ -1,16 +1,17 @@
 // Stamps every file below a folder. It checks them all, and only then saves any.
 import file_changes
+import file_details
 import io
 import system
 import unix { FileInfo }
-import ./checks { Checked }
+import ./checks { Checked, Rewrite }
 import ./listing
 import ./metadata { Owners }
 import ./origin { Origin }
 import ./output { Outcome }
 import ./problem { Cause, Problem }
 import ./report
-import ./saving
+import ./saving { Save }
 import ./scanner { Layout }
 import ./skips
 import ./stamping { Values }
@@ -56,9 +57,16 @@ pub fn stamp_folder(folder: Path, skip_paths: [Text], values: Values, is_dry_run
       }
   }
 
-  origin = Origin.open(folder)
-  found = origin.watch(() => listing.list_files(folder, skip_paths))
-  origin.fail_if_switched()
+  // While the folder is open, a new one can't be given its inode.
+  top = io.Folder.open_to_read(folder)
+  origin = Origin { folder, first: file_details.metadata_of(top) }
+
+  // These two checks cover the listing, which may be of the wrong folder if there was a switch.
+  found = listing.list_files(folder, skip_paths) catch e {
+    fail origin.unless_switched(:outside_a_save, e)
+  }
+
+  origin.fail_if_switched(:outside_a_save)
 
   var pending = List<Pending>(), problems = copy found.problems
   for at, name in found.files {
@@ -86,19 +94,21 @@ pub fn stamp_folder(folder: Path, skip_paths: [Text], values: Values, is_dry_run
     }
   }
 
-  // After a switch, any problems are only its effects.
-  origin.fail_if_switched()
+  // This covers the files' checks. After a switch, any problems are only its effects.
+  origin.fail_if_switched(:outside_a_save)
   if not problems.is_empty() {
     return Outcome { problems: problems.sorted_by(each => system.raw_name_bytes(each.name)) }
   }
 
-  if not is_dry_run { origin.watch(() => sync_folders(folder, found.files)) }
+  if not is_dry_run {
+    sync_folders(folder, found.files) catch e { fail origin.unless_switched(:outside_a_save, e) }
+  }
 
   var lines = ""
   for at, file in pending {
     invariant is_dry_run or every done in pending[..at] { was_saved(folder, done.name) }
 
-    if not is_dry_run and save(origin, folder, file, values) is some(failure) {
+    if not is_dry_run and save(origin, top, file, values) is some(failure) {
       return Outcome { report: lines, problems: [failure] }
     }
 
@@ -132,7 +142,7 @@ fn check(folder: Path, name: Str, values: Values) -> Verdict {
     :failed(problems) => not problems.is_empty()
   }
 
-  Checked { owners, layout, .. } = check_alone(folder, name, values) catch failure {
+  Checked { layout, rewrite } = check_alone(folder, name, values) catch failure {
     problem = match failure {
       Problem(problem) => problem
       io.Error(e) => Problem.of_file(name, e)
@@ -143,9 +153,9 @@ fn check(folder: Path, name: Str, values: Values) -> Verdict {
     return :failed([problem] + write_problems(folder, name))
   }
 
-  if layout.ranges.is_empty() { return :passed(owners, layout) }
+  if layout.ranges.is_empty() { return :passed(rewrite.owners, layout) }
   problems = write_problems(folder, name)
-  if problems.is_empty() { :passed(owners, layout) } else { :failed(problems) }
+  if problems.is_empty() { :passed(rewrite.owners, layout) } else { :failed(problems) }
 }
 
 // These are only found in a file that has placeholders. One that's open for writing isn't among
@@ -190,15 +200,24 @@ fn sync_folders(folder: Path, files: [Text]) {
   }
 }
 
-fn save(origin: Origin, folder: Path, file: Pending, values: Values) -> Problem? {
+// `top` is the open folder that FOLDER led to at first.
+fn save(origin: Origin, top: io.Folder, file: Pending, values: Values) -> Problem? {
   claim if result is some(problem) {
     problem.exit_code() == 2
   } else {
-    was_saved(folder, file.name)
+    was_saved(origin.folder, file.name)
   }
 
   name = file.name
-  origin.watch(() => save_if_unchanged(origin, folder, file, values)) catch failure {
+  {
+    prepared = Save.prepare(check_again(origin.folder, file, values)) catch io.Error(e) {
+      fail origin.unless_switched(:outside_a_save, e)
+    }
+
+    prepared.carry_out(origin, () => {
+      file_details.metadata_in(top, name) else fail top.error(name, :missing)
+    })
+  } catch failure {
     return match failure {
       Problem(problem) => problem
       io.Error(e) => Problem.of_file(name, e)
@@ -208,7 +227,8 @@ fn save(origin: Origin, folder: Path, file: Pending, values: Values) -> Problem?
   none
 }
 
-fn save_if_unchanged(origin: Origin, folder: Path, file: Pending, values: Values) {
+// Reads the file again, and fails unless it's as it was when it was checked.
+fn check_again(folder: Path, file: Pending, values: Values) -> Rewrite {
   Pending { name, owners, layout } = file
   path = path_of(folder, name)
   fail_unless_regular(folder, name)
@@ -224,5 +244,5 @@ fn save_if_unchanged(origin: Origin, folder: Path, file: Pending, values: Values
 
   // A large file takes seconds to get this far, and the save would follow a link to a folder.
   fail_unless_regular(folder, name)
-  saving.save(origin, name, path, seen, stamped, owners)
+  Rewrite { name, path, owners, seen, stamped }
 }
