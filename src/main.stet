@@ -8,18 +8,13 @@ import file_changes
 import file_details
 import grants
 import io
-import printf
 import sha256
 import system
-import time
-import unix { Metadata }
-import ./checks { Checked }
-import ./metadata { metadata_at }
-import ./origin { Origin }
+import ./command_line { Options }
+import ./one_file
 import ./output { Outcome }
 import ./problem { Problem }
 import ./report
-import ./saving { Save }
 import ./scanner
 import ./skips
 import ./stamping { Values }
@@ -91,58 +86,6 @@ spec fn is_named(path: Path, name: Str, options: Options) -> Bool {
   }
 }
 
-// An empty value or a stray line ending is nearly always a slip in the build script.
-type Value = Text
-  where not it.is_empty(), "can't be empty",
-    printf.replace_control_chars(it) == it, "has to be UTF-8 with no control characters"
-
-type PadOption = Text
-  where it == "nul" or is_pad_character(it),
-    "has to be nul, or one UTF-8 character that isn't a control character"
-
-// An argument's text has escapes in it, so this looks at the bytes that were typed.
-fn is_pad_character(argument: Str) -> Bool {
-  bytes = system.raw_name_bytes(argument)
-  bytes.utf8() is some(text) and text.char_count() == 1 and not text.has_controls()
-}
-
-// Fills in a generated file's [@VERSION__@], [@DATE__@] and [@COMMIT__@] placeholders.
-data Options {
-  folder: cli.File,  // the generated output folder, which is all that the scanner may read
-  file: Text?,       // the file to stamp, relative to FOLDER
-  version: Value,    // the release's version
-  date: time.Date,   // the build date, as in 2027-01-07
-  commit: Value,     // the commit that was built
-  // pad with this character instead of spaces, or nul for zero bytes
-  pad: PadOption?,
-  dry_run: Bool,     // print the report, but don't write the file
-  all: Bool,         // stamp every file below FOLDER, or none if any has a problem
-  skip: List<Text>,  // with --all, leave out this file or folder, relative to FOLDER
-}
-
-Options is cli.Cli {
-  folder as "FOLDER",
-  file as "FILE",
-  version as "--version VERSION",
-  date as "--date DATE",
-  commit as "--commit COMMIT",
-  pad as "--pad CHAR",
-  skip as "--skip PATH"
-}
-
-// As a `where` on Options, this would widen the scanner's grant from FOLDER to every argument.
-fn Options.mistake(self) -> LogLine? {
-  if @all != (@file is none) { return "give either FILE or --all" }
-  if not @all and not @skip.is_empty() { return "--skip needs --all" }
-  none
-}
-
-fn Options.values(self) -> Values {
-  choice = @pad else " "
-  pad: stamping.Pad = if choice == "nul" { [0] } else { system.raw_name_bytes(choice) }
-  Values { version: @version, date: "{@date}", commit: @commit, pad }
-}
-
 // What the user asked to have in a placeholder. It shares no code with the command.
 spec fn requested(options: Options, kind: scanner.Kind) -> [u8] {
   match kind {
@@ -158,45 +101,6 @@ spec fn requested_pad(options: Options) -> [u8] {
     none => [' ']
     some(choice) => if choice == "nul" { [0] } else { system.raw_name_bytes(choice) }
   }
-}
-
-// Returns the report.
-fn stamp_file(options: Options, name: Str) -> Text {
-  folder = options.folder.path()
-  values = options.values()
-
-  // FILE may lead out of FOLDER, or through a folder that this user can't enter.
-  path = file_details.resolve_inside(folder, name, :follow) catch io.Error { reason: :denied, .. } {
-    fail Problem { name, cause: :unreachable(options.folder.text()) }
-  }
-
-  // FOLDER needn't be readable, so it can only be looked up, and not held open.
-  origin = Origin { folder, first: metadata_at(folder) }
-
-  // After a switch, the scanner's sandbox denies it the files of the other folder.
-  checked = checks.check_file(folder, name, path, values) catch Problem(problem) {
-    is_from_scan = problem.cause is :bad_range | :scan_failed(_)
-    fail if is_from_scan { origin.unless_switched(:outside_a_save, problem) } else { problem }
-  }
-
-  Checked { layout, rewrite } = take checked
-  if not options.dry_run {
-    if layout.ranges.is_empty() {
-      // An interrupted run may have stamped the file without making that last through a power cut.
-      io.sync_parent(path)
-    } else {
-      Save.prepare(rewrite).carry_out(origin, () => find_saved(origin, name, path))
-    }
-  }
-
-  report.of_stamps(name, layout.ranges, values)
-}
-
-// What `path` leads to is only the first folder's file if there has still been no switch.
-fn find_saved(origin: Origin, name: Str, path: Path) -> Metadata {
-  saved = metadata_at(path)
-  origin.fail_if_switched(:saving(name))
-  saved
 }
 
 // The command line was wrong, or asked for help.
@@ -268,12 +172,9 @@ fn main() -> u8 {
 }
 
 fn run(options: Options) -> Outcome fails Problem {
-  folder = options.folder.path()
-  if options.file is some(name) {
-    lines = stamp_file(options, name) catch io.Error(e) { fail problem_of(folder, name, e) }
-    return Outcome { report: lines }
-  }
+  if options.file is some(name) { return one_file.stamp_file(options, name) }
 
+  folder = options.folder.path()
   whole_folder.stamp_folder(
     folder,
     options.skip,
@@ -282,21 +183,4 @@ fn run(options: Options) -> Outcome fails Problem {
   ) catch io.Error(e) {
     fail Problem.of_path(e)
   }
-}
-
-// An error has the path that FILE led to, or only FOLDER's if it led nowhere. Where that hides a
-// mistake in FILE, this names FILE instead.
-fn problem_of(folder: Path, name: Str, error: io.Error) -> Problem {
-  is_mistake = error.reason is :missing | :not_folder | :is_folder | :not_file | :invalid
-  has_name = error.path != folder.display() and error.path.ends_with("/{name}")
-  if is_mistake and not has_name and is_folder(folder) {
-    Problem.of_file(name, error)
-  } else {
-    Problem.of_path(error)
-  }
-}
-
-fn is_folder(path: Path) -> Bool {
-  stat = io.stat(path) catch _ { return false }
-  stat?.kind == :folder
 }
