@@ -27,6 +27,24 @@ pub fn check_file(folder: Path, name: Str, path: Path, values: Values) -> Checke
     io.is_open_for_writing(path) returned _ and io.is_open_for_writing never returned some(true)
   }
 
+  // It's the file that was read, with the stamps that the scanner found in it.
+  claim if succeeds {
+    result.rewrite.path == path
+      and (any file_changes.snapshot(read_path, _) returned snapshot {
+        read_path == path and snapshot.bytes == result.rewrite.seen.bytes
+      })
+      and any scanner.find_stamps(_, scanned, _) returned layout {
+        scanned == name and layout == result.layout
+      }
+  }
+
+  // Good ranges are refused just when a value doesn't fit one of them.
+  claim if last scanner.find_stamps returned layout {
+    (fails Problem(problem) and problem.exit_code() == 1) == any range in layout.ranges {
+      not stamping.fits(range, values.for_kind(range.kind).bytes, values.pad)
+    }
+  }
+
   owners = Owners.of(metadata_at(path))
 
   // A generator may finish during the read, or start during it, so this asks on both sides.

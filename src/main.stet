@@ -26,7 +26,7 @@ fn main() -> u8 {
   options = cli.read<Options>("stamp") catch e { return cli.report(e) }
   if options.mistake() is some(mistake) { return cli.report(cli.invalid("stamp", mistake)) }
 
-  outcome = run(options) catch problem { return output.print_problem(problem) }
+  outcome = run(options) catch problem { Outcome { problems: [problem] } }
   output.print_outcome(outcome, options.file else options.folder.path().display(), options.dry_run)
 }
 

@@ -1,4 +1,5 @@
 // Stamps the one FILE on the command line.
+import file_changes
 import file_details
 import io
 import unix { Metadata }
@@ -13,6 +14,11 @@ import ./saving { Save }
 
 // `name` is FILE.
 pub fn stamp_file(options: Options, name: Str) -> Outcome fails Problem {
+  claim if succeeds { result.problems.is_empty() }
+  claim if fails Problem(problem) and problem.exit_code() == 1 {
+    file_changes.Snapshot.replace_if_unchanged never called
+  }
+
   lines = check_and_save(options, name) catch io.Error(e) {
     fail problem_of(options.folder.path(), name, e)
   }
@@ -62,6 +68,8 @@ fn find_saved(origin: Origin, name: Str, path: Path) -> Metadata {
 // An error has the path that FILE led to, or only FOLDER's if it led nowhere. Where that hides a
 // mistake in FILE, this names FILE instead.
 fn problem_of(folder: Path, name: Str, error: io.Error) -> Problem {
+  claim result.exit_code() == 2
+
   is_mistake = error.reason is :missing | :not_folder | :is_folder | :not_file | :invalid
   has_name = error.path != folder.display() and error.path.ends_with("/{name}")
   if is_mistake and not has_name and is_folder(folder) {

@@ -7,6 +7,12 @@ pub data Outcome { report: Text = "", problems: List<Problem> = [] }
 
 // `name` is what the run was on, which is FILE or else FOLDER.
 pub fn print_outcome(outcome: Outcome, name: Str, is_dry_run: Bool) -> u8 {
+  claim (result == 0 or result == 3) == outcome.problems.is_empty()
+  claim if result == 0 { io.printed() == outcome.report.bytes }
+  claim (result == 1)
+    == (not outcome.problems.is_empty()
+      and every problem in outcome.problems { problem.exit_code() == 1 })
+
   if not outcome.problems.is_empty() { return print_failure(outcome, name) }
 
   io.write_stdout(outcome.report) catch e {
@@ -25,11 +31,10 @@ fn print_failure(outcome: Outcome, name: Str) -> u8 {
     }
   }
 
-  var exit_code: u8 = 1
-  for problem in outcome.problems { exit_code = max(exit_code, print_problem(problem)) }
-  exit_code
+  for problem in outcome.problems { _ = print_problem(problem) }
+  if outcome.problems.all(problem => problem.exit_code() == 1) { 1 } else { 2 }
 }
 
-pub fn print_problem(problem: Problem) -> u8 {
+fn print_problem(problem: Problem) -> u8 {
   io.report(problem.exit_code(), "stamp: {problem.message()}")
 }

@@ -1,5 +1,6 @@
-// What can go wrong in a run, with its words and its exit code. Nothing here prints. A command line
-// that can't be read never starts a run, and the cli library reports that.
+// What can go wrong in a run, with its words and its exit code. Nothing here prints. A wrong
+// command line never starts a run. The cli library reports it, with exit code 2 and the words that
+// it or command_line.stet has.
 import io
 import system { FsError }
 import ./report
@@ -99,7 +100,15 @@ pub fn Problem.of_path(error: io.Error) -> Problem {
   Problem { name: error.path, cause: :path_error(error) }
 }
 
-pub fn Problem.exit_code(self) -> u8 { explain(@cause).0 }
+pub fn Problem.exit_code(self) -> u8 {
+  claim result == match @cause {
+    :too_long(..) | :uneven_gap(..) | :bad_range => 1
+    :report_lost(_) => 3
+    else => 2
+  }
+
+  explain(@cause).0
+}
 
 pub fn Problem.message(self) -> LogLine {
   words = system.unquoted_line(explain(@cause).1)

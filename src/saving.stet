@@ -1,5 +1,6 @@
 // Puts a stamped file in the old one's place, and then checks that it went to the right folder and
 // undid no chmod or chown.
+import file_changes
 import file_details
 import io
 import unix { Metadata }
@@ -14,6 +15,8 @@ pub type Save { rewrite: Rewrite, old_file: io.File, at_start: Metadata }
 
 // Opens the old file, and changes nothing.
 pub fn Save.prepare(take rewrite: Rewrite) -> Save {
+  claim if succeeds { result.rewrite.path == (old rewrite).path }
+
   old_file = file_details.open_regular_file(rewrite.path)
   at_start = file_details.metadata_of(old_file)
   Save { rewrite, old_file, at_start }
@@ -22,6 +25,14 @@ pub fn Save.prepare(take rewrite: Rewrite) -> Save {
 // `find_saved` is called after the save. It has to look the file up in the folder that the run
 // began in, or else fail.
 pub fn Save.carry_out(self, origin: Origin, find_saved: fn() -> Metadata fails io.Error | Problem) {
+  claim if succeeds {
+    any file_changes.Snapshot.replace_if_unchanged(_, saved_path, _, _) returned _ {
+      saved_path == @rewrite.path
+    }
+  }
+
+  claim if fails Problem(problem) { problem.exit_code() == 2 }
+
   Rewrite { name, path, owners, seen, stamped } = @rewrite
 
   // This is the last moment at which a switch can stop the save.

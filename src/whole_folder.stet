@@ -57,11 +57,16 @@ pub fn stamp_folder(folder: Path, skip_paths: [Text], values: Values, is_dry_run
       }
   }
 
+  // Once a save has been tried, no problem is a refusal.
+  claim if file_changes.Snapshot.replace_if_unchanged called {
+    succeeds and every problem in result.problems { problem.exit_code() == 2 }
+  }
+
   // While the folder is open, a new one can't be given its inode.
   top = io.Folder.open_to_read(folder)
   origin = Origin { folder, first: file_details.metadata_of(top) }
 
-  // These two checks cover the listing, which may be of the wrong folder if there was a switch.
+  // A switch could make the listing fail, or be of the other folder.
   found = listing.list_files(folder, skip_paths) catch e {
     fail origin.unless_switched(:outside_a_save, e)
   }
@@ -210,6 +215,7 @@ fn save(origin: Origin, top: io.Folder, file: Pending, values: Values) -> Proble
 
   name = file.name
   {
+    // Nothing has been written yet, and a switch could make the file seem changed or missing.
     prepared = Save.prepare(check_again(origin.folder, file, values)) catch io.Error(e) {
       fail origin.unless_switched(:outside_a_save, e)
     }
@@ -229,6 +235,9 @@ fn save(origin: Origin, top: io.Folder, file: Pending, values: Values) -> Proble
 
 // Reads the file again, and fails unless it's as it was when it was checked.
 fn check_again(folder: Path, file: Pending, values: Values) -> Rewrite {
+  claim if succeeds { folder.inside(file.name) == result.path }
+  claim if fails Problem(problem) { problem.exit_code() == 2 }
+
   Pending { name, owners, layout } = file
   path = path_of(folder, name)
   fail_unless_regular(folder, name)
