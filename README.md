@@ -1,13 +1,20 @@
 # stamp
 
-Fills in the version, build date and commit of a generated file, or of a whole folder, and leaves
-every other byte as it was. A Python module finds the placeholders, and the command checks its
-answer before it writes.
+`stamp` is a command for release engineers. It fills in the version, build date and commit of a
+generated file, or of a whole folder. It leaves every other byte as it was, so that caches and
+signatures of the rest still match. A Python module finds the placeholders, and the command checks
+its answer before it writes.
 
-## Running it
+## Building it
 `stet release -o out/stamp` builds it, given Python 3.11 or later and a C compiler. Ship the whole
 of out/, since the program needs the folder stamp.foreign beside it. The machine that runs it
 needs the shared libraries that Python uses.
+
+The Python module is python/stamp_offsets.py. Other Python can import it and call `scan(contents)`.
+
+## Stamping a file
+Give the three values, the generated output folder (FOLDER), and the file's name relative to that
+folder (FILE).
 
     $ mkdir -p /tmp/gen
     $ echo 'app [@VERSION@] built [@DATE__@] from [@COMMIT__@]' > /tmp/gen/about.txt
@@ -19,8 +26,7 @@ needs the shared libraries that Python uses.
     $ cat /tmp/gen/about.txt
     app 1.4.0       built 2027-01-07 from 9fceb02d0ae5
 
-The operands are the generated output folder, and one file's name relative to it. `--dry-run` prints
-the same report without writing.
+With `--dry-run`, it prints the same report without writing.
 
 A placeholder is `[@VERSION@]`, `[@DATE@]` or `[@COMMIT@]`, with any number of underscores after the
 name to make room. The value replaces all of it, brackets included, and is padded on the right with
@@ -32,18 +38,7 @@ spaces. A date has 10 bytes, so it needs at least `[@DATE__@]`. Offsets count by
 | 1 | The file was refused and is untouched: a value is too long, the padding doesn't fit, or a range is bad. |
 | 2 | An argument is wrong, the file isn't safe to stamp, or it couldn't be read, scanned or saved. |
 | 3 | The run succeeded, but its report couldn't be printed. |
-
-A stamp would corrupt a zip archive or an SQLite database. So a file with placeholders is left
-untouched if it begins with the hex bytes `50 4B 03 04`, or with `SQLite format 3` and a zero byte,
-whatever its name. The exit code is 2, even in a dry run, but a value that doesn't fit is refused
-first, with 1. No other format is recognized, and compressed placeholders aren't found, so stamp
-files before you pack them.
-
-The scanner reads the files itself, in a sandbox. It can't be given a FOLDER that's `/`, has HOME
-below it, is in /dev (even /dev/shm), /proc or /sys, or has a line feed in its name. Nor does it
-have root's right to read another user's private file. Each of these is exit code 2.
-
-The Python module is python/stamp_offsets.py. Other Python can import it and call `scan(contents)`.
+| 102 | The run ran out of memory. |
 
 ## Choosing the padding
 `--pad CHAR` pads with CHAR instead of spaces, in all three kinds of stamp, on one FILE or with
@@ -87,9 +82,6 @@ the stamps, those files, and all that were scanned.
 to FOLDER, matches whole names and has no wildcards. It's exit code 2 if PATH is absolute, has a
 `..` part, names nothing below FOLDER, or is or goes through a link.
 
-A file that's open for writing is a problem, with or without placeholders. So a log that's kept open
-in FOLDER needs `--skip`, and so does a file there that this command's output is sent to.
-
 Every file is checked before any is written, even in a dry run. It's also a problem if a folder
 can't be listed, or if you can't write a file that has placeholders, or its folder. If there are
 problems, nothing is written and standard error names them all. The exit code is then 1 if they're
@@ -97,6 +89,77 @@ all refusals, and otherwise 2.
 
 If a save fails, or its file has changed since it was checked, the run stops there with exit code 2.
 It prints the lines of the files before that one, and no total. Run it again to finish the job.
+
+## Limits
+### Files that it leaves alone
+A stamp would corrupt a zip archive or an SQLite database. So a file with placeholders is left
+untouched if it begins with the hex bytes `50 4B 03 04`, or with `SQLite format 3` and a zero byte,
+whatever its name. No other format is recognized, and compressed placeholders aren't found, so stamp
+files before you pack them.
+
+A save would drop a file's capabilities, and its setuid, setgid or sticky bit. So a file with
+placeholders that has any of those is left untouched too. Set them after stamping.
+
+In both cases the exit code is 2, even in a dry run, but a value that doesn't fit is refused first,
+with 1.
+
+### Folders that it can't scan
+The scanner reads the files itself, in a sandbox. It can't be given a FOLDER that's `/`, has HOME
+below it, is in /dev (even /dev/shm), /proc or /sys, or has a line feed in its name. Nor does it
+have root's right to read another user's private file. Each of these is exit code 2.
+
+### Compiled programs
+A C compiler may work out a placeholder's length in advance, so that `strlen` is wrong after
+stamping. It may also split the placeholder up, so that it isn't found. To avoid both, declare it as
+`const char *volatile v = "[@VERSION__@]"`, and stamp the program with `--pad nul`.
+
+### Stamping a second time
+A value replaces its whole placeholder. So a second run, even with another version, finds no
+placeholders, leaves the first values in place and exits with 0. Generate the file again to give it
+new values.
+
+### What a stamped file loses
+A save puts a new file in the old one's place. The stamped file is no longer sparse, loses its
+`chattr` flags, and may get your group in place of its own.
+
+### Runs that stop partway
+An append-only file (`chattr +a`) passes the checks, but can't be saved. So it stops `--all`
+partway, after the files before it have been stamped.
+
+A run that's killed while it saves may leave a hidden `.NAME.….saving~` file beside the file.
+Running the command again removes it. But if its own file is gone by then, the hidden one stays, and
+`--all` doesn't mention it.
+
+### Changes during a run
+Stamp a file only after its generator has finished. A file that a program has open for writing gives
+exit code 2, even in a dry run or if it has no placeholders yet. So with `--all`, a log that's kept
+open in FOLDER needs `--skip`, and so does a file there that this command's output is sent to.
+
+Only Linux can tell that a file is open, on a local disk, to root or the file's owner. Elsewhere the
+file passes. A write to a file with placeholders is noticed up to the save's last check. If a writer
+gets past these checks, whatever it then writes through that open file is lost.
+
+Don't rearrange FOLDER during a run either. If a file's folder becomes a link during that file's
+save, an identical file that it leads to in FOLDER can be stamped in its place, even a skipped one.
+
+If FOLDER itself comes to lead elsewhere, because a link is switched or it's renamed and replaced,
+the run stops before its next save with exit code 2, and says that FOLDER changed. A switch during a
+save can still reach that one file's twin: a file with the same name and bytes in the new folder may
+be stamped instead. The run then fails, and names the file. A switch isn't noticed if it's both made
+and reversed while `--all` lists the files, and nor is a subfolder that's replaced by its twin.
+
+A save copies a file's permissions when it begins, so a chmod or a chown during it is lost. The run
+then stops with exit code 2, and says that the file's permissions changed. That file is stamped, so
+set them again yourself: a second run won't. A save doesn't notice a change to just an ACL or
+another attribute, or a file with the same bytes that's moved into its place.
+
+### Memory
+One file at a time is held in memory, which takes about three times its size. Each stamp takes
+about 300 bytes more, counting Python's process. With `--all`, each name in the folder takes about
+200.
+
+Running out of memory is exit code 102, with no report. It may come after `--all` has saved some
+files, even if a dry run passed.
 
 ## What's proved
 These hold whatever Python answers. A range is where Python says that a placeholder is.
@@ -115,7 +178,7 @@ These hold whatever Python answers. A range is where Python says that a placehol
 - No run that exits with 1 has tried to save.
 - A dry run saves nothing, and saving is the command's only way to change a file.
 
-For one FILE:
+These also hold for a run on one FILE.
 - Python is asked at most once, about that file, and no other is saved.
 - If the ranges pass their check, the exit code is 1 when a value doesn't fit, and only then.
 - If its options were accepted, a real run that exits with 0 or 3 has saved the file, unless Python
@@ -138,53 +201,26 @@ The proofs don't look inside Python, or inside Stet's libraries, which read the 
 read and save the files. Nor do they say that a run succeeds, or that it never crashes.
 
 ## What's only tested
-- That Python opens the file that it's asked about, and gives up if the size or the SHA-256 differs.
-- That Python finds the placeholders, and that good ranges pass the check. A wrong range that's
-  inside the file and overlaps no other would be stamped.
-- That a run on a good file succeeds, that wrong options exit with 2, the other exit codes, and what
-  the report says.
-- That a FILE that's absolute or leads out of FOLDER is refused, and so is a value that's empty, has
-  a control character or isn't UTF-8, and a CHAR that's neither `nul` nor one UTF-8 character, or is
-  a control character. These are checked on every run.
-- That a stamped file keeps its permissions, and that one with capabilities or with a setuid, setgid
-  or sticky bit is left alone.
-- That a chmod or a chown during a run is either kept or reported, and that a run whose FOLDER is
-  switched either stamps only the first folder or fails. The proofs compare paths, and not where
-  they lead.
-- That the system notices a file that's open for writing, and is asked at the right times.
-- That a kill, a power cut or a failing disk leaves the old file or the stamped one, and that two
-  runs on one FILE act as if one came after the other, unless one fails because the file changed.
-- With `--all`: the order of the files, that a folder that can't be listed is a problem, when a
-  `--skip` is a mistake, and that the system is asked whether each file to be stamped and its folder
-  can be written.
-- With `--all`: that a dry run prints a real run's report, that a run stops at a file that fails or
-  has changed, and that running it again finishes the job. Two runs at once may each stamp some of
-  the files, but each file is stamped and reported by only one.
-- That Python can't change a file, or read the files beside the folder. Its sandbox enforces that as
-  it runs.
-
-## Changes during a run
-Stamp a file only after its generator has finished. A file that a program has open for writing gives
-exit code 2, even in a dry run or if it has no placeholders yet. But only Linux can tell that, on a
-local disk, to root or the file's owner, and elsewhere the file passes. A write to a file with
-placeholders is noticed up to the save's last check. If a writer gets past these checks, whatever it
-then writes through that open file is lost.
-
-Don't rearrange FOLDER during a run either. If a file's folder becomes a link during that file's
-save, an identical file that it leads to in FOLDER can be stamped in its place, even a skipped one.
-
-If FOLDER itself comes to lead elsewhere, because a link is switched or it's renamed and replaced,
-the run stops before its next save with exit code 2, and says that FOLDER changed. A switch during a
-save can still reach that one file's twin: a file with the same name and bytes in the new folder may
-be stamped instead. The run then fails, and names the file. A switch isn't noticed if it's both made
-and reversed while `--all` lists the files, and nor is a subfolder that's replaced by its twin.
-
-A save copies a file's permissions when it begins, so a chmod or a chown during it is lost. The run
-then stops with exit code 2, and says that the file's permissions changed. That file is stamped, so
-set them again yourself: a second run won't. A save doesn't notice a change to just an ACL or another
-attribute, or a file with the same bytes that's moved into its place.
-
-## Memory
-One file at a time is held in memory, which takes about three times its size. Each stamp takes
-about 300 bytes more, counting Python's process. With `--all`, each name in the folder takes about
-200.
+Tests check the following, and no proof covers them.
+- Python opens the file that it's asked about, and gives up if the size or the SHA-256 differs.
+- Python finds the placeholders, and good ranges pass the check. A wrong range that's inside the
+  file and overlaps no other would be stamped.
+- A run on a good file succeeds, and wrong options exit with 2. The other exit codes from 0 to 3,
+  and what the report says, are as described above.
+- A FILE that's absolute or leads out of FOLDER is refused. So is a value that's empty, has a
+  control character or isn't UTF-8, and a CHAR that's neither `nul` nor one UTF-8 character, or is a
+  control character. These are checked on every run.
+- A stamped file keeps its permissions, and one with capabilities or with a setuid, setgid or sticky
+  bit is left alone.
+- A chmod or a chown during a run is either kept or reported, and a run whose FOLDER is switched
+  either stamps only the first folder or fails. The proofs compare paths, and not where they lead.
+- The system notices a file that's open for writing, and is asked at the right times.
+- A kill, a power cut or a failing disk leaves the old file or the stamped one. Two runs on one FILE
+  act as if one came after the other, unless one fails because the file changed.
+- With `--all`, the files come in order, a folder that can't be listed is a problem, and so is a
+  wrong `--skip`. The system is asked whether each file to be stamped and its folder can be written.
+- With `--all`, a dry run prints a real run's report, a run stops at a file that fails or has
+  changed, and running it again finishes the job. Two runs at once may each stamp some of the files,
+  but each file is stamped and reported by only one.
+- Python can't change a file, or read the files beside the folder. Its sandbox enforces that as it
+  runs.
