@@ -3,6 +3,7 @@ import file_changes
 import file_details
 import grants
 import io
+import sha256
 import ./metadata { Owners, metadata_at }
 import ./problem { Cause, Problem }
 import ./scanner { Layout }
@@ -19,6 +20,26 @@ pub data Rewrite {
 
 pub data Checked { layout: Layout, rewrite: Rewrite }
 
+// This layout is the scanner's answer for `name`.
+pub spec fn was_scanned(name: Str, layout: Layout) -> Bool {
+  scanner.gave(name, layout) and any scanner.find_stamps(_, scanned, _) returned found {
+    scanned == name and found == layout
+  }
+}
+
+// The layout is for what was read, which a stamp won't corrupt. Only its ranges change, each to
+// its padded value.
+pub spec fn Rewrite.fills(self, layout: Layout, values: Values) -> Bool {
+  @seen.bytes is some(contents)
+    and layout.size == contents.size
+    and layout.digest == sha256.sha256_of(contents)
+    and (layout.ranges.is_empty() or corrupted_by_a_stamp(contents) is none)
+    and stamping.same_outside(contents, @stamped, layout.ranges)
+    and every range in layout.ranges {
+      stamping.holds(@stamped, range, values.for_kind(range.kind).bytes, values.pad)
+    }
+}
+
 // `path` is where `name` leads in `folder`.
 pub fn check_file(folder: Path, name: Str, path: Path, values: Values) -> Checked {
   // Whatever a file holds, it passes only if the system was asked about its writers, and never
@@ -27,20 +48,20 @@ pub fn check_file(folder: Path, name: Str, path: Path, values: Values) -> Checke
     io.is_open_for_writing(path) returned _ and io.is_open_for_writing never returned some(true)
   }
 
-  // It's the file that was read, with the stamps that the scanner found in it.
+  // The rewrite is of the file that was read, with the values in the ranges that the scanner gave.
   claim if succeeds {
-    result.rewrite.path == path
-      and (any file_changes.snapshot(read_path, _) returned snapshot {
-        read_path == path and snapshot.bytes == result.rewrite.seen.bytes
-      })
-      and any scanner.find_stamps(_, scanned, _) returned layout {
-        scanned == name and layout == result.layout
-      }
+    result.rewrite.path == path and any file_changes.snapshot(read_path, _) returned snapshot {
+      read_path == path and snapshot.bytes == result.rewrite.seen.bytes
+    }
+  }
+
+  claim if succeeds {
+    was_scanned(name, result.layout) and result.rewrite.fills(result.layout, values)
   }
 
   // Good ranges are refused just when a value doesn't fit one of them.
   claim if last scanner.find_stamps returned layout {
-    (fails Problem(problem) and problem.exit_code() == 1) == any range in layout.ranges {
+    (fails Problem(problem) and problem.is_refusal()) == any range in layout.ranges {
       not stamping.fits(range, values.for_kind(range.kind).bytes, values.pad)
     }
   }

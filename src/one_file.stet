@@ -9,16 +9,13 @@ import ./metadata { metadata_at }
 import ./origin { Origin }
 import ./output { Outcome }
 import ./problem { Problem }
+import ./promises
 import ./report
 import ./saving { Save }
+import ./scanner
 
 // `name` is FILE.
 pub fn stamp_file(options: Options, name: Str) -> Outcome fails Problem {
-  claim if succeeds { result.problems.is_empty() }
-  claim if fails Problem(problem) and problem.exit_code() == 1 {
-    file_changes.Snapshot.replace_if_unchanged never called
-  }
-
   lines = check_and_save(options, name) catch io.Error(e) {
     fail problem_of(options.folder.path(), name, e)
   }
@@ -28,6 +25,18 @@ pub fn stamp_file(options: Options, name: Str) -> Outcome fails Problem {
 
 // Returns the report.
 fn check_and_save(options: Options, name: Str) -> Text {
+  claim if succeeds {
+    promises.is_finished(options) and promises.is_report(options, name, result.bytes)
+  }
+
+  claim if fails Problem(problem) and problem.is_refusal() {
+    file_changes.Snapshot.replace_if_unchanged never called
+  }
+
+  claim if last scanner.find_stamps returned layout {
+    (fails Problem(problem) and problem.is_refusal()) == promises.has_misfit(options, layout)
+  }
+
   folder = options.folder.path()
   values = options.values()
 
@@ -68,7 +77,7 @@ fn find_saved(origin: Origin, name: Str, path: Path) -> Metadata {
 // An error has the path that FILE led to, or only FOLDER's if it led nowhere. Where that hides a
 // mistake in FILE, this names FILE instead.
 fn problem_of(folder: Path, name: Str, error: io.Error) -> Problem {
-  claim result.exit_code() == 2
+  claim not result.is_refusal()
 
   is_mistake = error.reason is :missing | :not_folder | :is_folder | :not_file | :invalid
   has_name = error.path != folder.display() and error.path.ends_with("/{name}")

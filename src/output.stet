@@ -11,7 +11,7 @@ pub fn print_outcome(outcome: Outcome, name: Str, is_dry_run: Bool) -> u8 {
   claim if result == 0 { io.printed() == outcome.report.bytes }
   claim (result == 1)
     == (not outcome.problems.is_empty()
-      and every problem in outcome.problems { problem.exit_code() == 1 })
+      and every problem in outcome.problems { problem.is_refusal() })
 
   if not outcome.problems.is_empty() { return print_failure(outcome, name) }
 

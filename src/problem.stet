@@ -100,12 +100,14 @@ pub fn Problem.of_path(error: io.Error) -> Problem {
   Problem { name: error.path, cause: :path_error(error) }
 }
 
+// Which problems have exit code 1, for the claims. It's proved to agree with the table.
+pub spec fn Problem.is_refusal(self) -> Bool {
+  @cause is :too_long(..) | :uneven_gap(..) | :bad_range
+}
+
 pub fn Problem.exit_code(self) -> u8 {
-  claim result == match @cause {
-    :too_long(..) | :uneven_gap(..) | :bad_range => 1
-    :report_lost(_) => 3
-    else => 2
-  }
+  claim (result == 1) == @is_refusal()
+  claim if @cause is :report_lost(_) { result == 3 }
 
   explain(@cause).0
 }

@@ -93,13 +93,14 @@ pub spec fn has_no_options() -> Bool { cli.read<Options>(_, _, _, _, _) failed _
 
 // A run on one FILE succeeds only after a scan. A real run has then saved its stamps.
 pub spec fn finished_one_file() -> Bool {
-  any cli.read<Options>(_, _, _, _, _) returned options {
-    options.all
-      or (last scanner.find_stamps returned layout
-        and (options.dry_run
-          or layout.ranges.is_empty()
-          or file_changes.Snapshot.replace_if_unchanged returned _))
-  }
+  any cli.read<Options>(_, _, _, _, _) returned options { options.all or is_finished(options) }
+}
+
+pub spec fn is_finished(options: Options) -> Bool {
+  last scanner.find_stamps returned layout
+    and (options.dry_run
+      or layout.ranges.is_empty()
+      or file_changes.Snapshot.replace_if_unchanged returned _)
 }
 
 // With --all, a run succeeds only if `stamp_folder` met no problem, and then prints its report.
@@ -121,26 +122,35 @@ pub spec fn printed_file_report() -> Bool {
   any cli.read<Options>(_, _, _, _, _) returned options {
     options.all
       or (options.file is some(name)
-        and last scanner.find_stamps returned layout
-        and io.printed()
-          == report.of_stamps(name, layout.ranges, Values {
-            version: options.version,
-            date: "{options.date}",
-            commit: options.commit,
-            pad: [' '],
-          }).bytes)
+        and io.printed() is some(printed)
+        and is_report(options, name, printed))
   }
 }
 
-// Good ranges are refused just when a value is too long for one of them, or leaves a gap that whole
-// pads can't fill, even in a dry run.
+pub spec fn is_report(options: Options, name: Str, text: [u8]) -> Bool {
+  last scanner.find_stamps returned layout
+    and text
+      == report.of_stamps(name, layout.ranges, Values {
+        version: options.version,
+        date: "{options.date}",
+        commit: options.commit,
+        pad: [' '],
+      }).bytes
+}
+
+// On one FILE, good ranges are refused just when a value doesn't fit, even in a dry run.
 pub spec fn refuses_just_misfits(exit_code: u8) -> Bool {
   if last cli.read<Options>(_, _, _, _, _) returned options
       and not options.all
       and last scanner.find_stamps returned layout {
-    (exit_code == 1) == any range in layout.ranges {
-      requested(options, range.kind).size > range.length
-        or (range.length - requested(options, range.kind).size) % requested_pad(options).size != 0
-    }
+    (exit_code == 1) == has_misfit(options, layout)
+  }
+}
+
+// A value is too long for one of the ranges, or leaves a gap that whole pads can't fill.
+pub spec fn has_misfit(options: Options, layout: scanner.Layout) -> Bool {
+  any range in layout.ranges {
+    requested(options, range.kind).size > range.length
+      or (range.length - requested(options, range.kind).size) % requested_pad(options).size != 0
   }
 }

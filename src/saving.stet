@@ -15,7 +15,7 @@ pub type Save { rewrite: Rewrite, old_file: io.File, at_start: Metadata }
 
 // Opens the old file, and changes nothing.
 pub fn Save.prepare(take rewrite: Rewrite) -> Save {
-  claim if succeeds { result.rewrite.path == (old rewrite).path }
+  claim if succeeds { identical(result.rewrite, old rewrite) }
 
   old_file = file_details.open_regular_file(rewrite.path)
   at_start = file_details.metadata_of(old_file)
@@ -31,7 +31,7 @@ pub fn Save.carry_out(self, origin: Origin, find_saved: fn() -> Metadata fails i
     }
   }
 
-  claim if fails Problem(problem) { problem.exit_code() == 2 }
+  claim if fails Problem(problem) { not problem.is_refusal() }
 
   Rewrite { name, path, owners, seen, stamped } = @rewrite
 

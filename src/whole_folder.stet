@@ -4,7 +4,7 @@ import file_details
 import io
 import system
 import unix { FileInfo }
-import ./checks { Checked, Rewrite }
+import ./checks { Checked, Rewrite, was_scanned }
 import ./listing
 import ./metadata { Owners }
 import ./origin { Origin }
@@ -19,12 +19,6 @@ import ./stamping { Values }
 // A file that has placeholders, and passed its checks. Its contents aren't kept, so that memory
 // doesn't grow with the folder's size.
 data Pending { name: Text, owners: Owners, layout: Layout }
-
-spec fn was_scanned(name: Str, layout: Layout) -> Bool {
-  scanner.gave(name, layout) and any scanner.find_stamps(_, scanned, _) returned found {
-    scanned == name and found == layout
-  }
-}
 
 spec fn no_check_failed() -> Bool {
   checks.check_file never failed and FileInfo.check_access never returned :failed(_)
@@ -59,7 +53,7 @@ pub fn stamp_folder(folder: Path, skip_paths: [Text], values: Values, is_dry_run
 
   // Once a save has been tried, no problem is a refusal.
   claim if file_changes.Snapshot.replace_if_unchanged called {
-    succeeds and every problem in result.problems { problem.exit_code() == 2 }
+    succeeds and every problem in result.problems { not problem.is_refusal() }
   }
 
   // While the folder is open, a new one can't be given its inode.
@@ -208,7 +202,7 @@ fn sync_folders(folder: Path, files: [Text]) {
 // `top` is the open folder that FOLDER led to at first.
 fn save(origin: Origin, top: io.Folder, file: Pending, values: Values) -> Problem? {
   claim if result is some(problem) {
-    problem.exit_code() == 2
+    not problem.is_refusal()
   } else {
     was_saved(origin.folder, file.name)
   }
@@ -235,8 +229,11 @@ fn save(origin: Origin, top: io.Folder, file: Pending, values: Values) -> Proble
 
 // Reads the file again, and fails unless it's as it was when it was checked.
 fn check_again(folder: Path, file: Pending, values: Values) -> Rewrite {
-  claim if succeeds { folder.inside(file.name) == result.path }
-  claim if fails Problem(problem) { problem.exit_code() == 2 }
+  claim if succeeds {
+    folder.inside(file.name) == result.path and result.fills(file.layout, values)
+  }
+
+  claim if fails Problem(problem) { not problem.is_refusal() }
 
   Pending { name, owners, layout } = file
   path = path_of(folder, name)
